@@ -1,0 +1,25 @@
+// Pairing Duel: two crew planners cover the same day's flights, in secret, over plain TCP lines.
+must only panic explicitly
+
+import cli
+import net
+import serving
+import sockets { Sockets }
+import ./room { Room }
+import ./server
+
+// Serves a two-player crew pairing game. Players connect with a line client, such as nc.
+data Options is cli.Cli {
+  listen: net.Address,  // where planners connect, as HOST:PORT
+}
+
+fn main() {
+  Options { listen: address } = cli.read<Options>("pairing-duel")
+  _serving = serving.begin()
+  socket = net.listen(address.host, address.port)
+  bound = Sockets.local_address(socket)?.endpoint() else panic("a TCP listener has an address")
+  _ = sockets.until_signal([:term, :int], 5s, () => {
+    Console.line("listening on {address.line_with_port(bound.port)}")
+    server.serve(socket.id(), Room.new())
+  })
+}
