@@ -1,0 +1,41 @@
+// A flight day: the airports, and the legs that are flown between them.
+import idmap { Id, IdMap }
+
+pub table Airport | code: Str | is_base: Bool {
+  ord             | "ORD"     | true
+  atl             | "ATL"     | true
+  stl             | "STL"     | false
+  bna             | "BNA"     | false
+  dtw             | "DTW"     | false
+  clt             | "CLT"     | false
+  pit             | "PIT"     | false
+}
+
+// Minutes after midnight. Every airport uses the same clock.
+pub type Minute = Int where 0 <= it < 24 * 60
+
+pub data Leg { from: Airport, to: Airport, departs: Minute, arrives: Minute }
+  where from != to and departs < arrives
+
+pub fn Leg.minutes(self) -> Int { @arrives - @departs }
+
+// A day never changes once it's made, so a leg keeps its id and its number.
+pub type Day { pub readonly legs: IdMap<Leg> }
+
+// Numbers the legs from 1, in order of departure.
+pub fn Day.new(schedule: [Leg]) -> Day {
+  var legs = IdMap<Leg>.new()
+  for leg in schedule.sorted_by(each => each.departs) { _ = legs.add(leg) }
+  Day { legs }
+}
+
+// Finds a leg by the number that planners know it by.
+pub fn Day.find(self, number: Int) -> Id<Leg>? {
+  if 1 <= number <= @legs.size() { @legs.id_at(number - 1) } else { none }
+}
+
+pub fn Day.number_of(self, leg: Id<Leg>) -> Int {
+  require @legs.has(leg)
+
+  @legs.position_of(leg) + 1
+}

@@ -1,0 +1,74 @@
+// A pairing, and the rules that decide whether it's accepted.
+import idmap { Id }
+import ./day { Airport, Day, Leg }
+
+pub const min_turn_minutes = 30
+
+// A crew either works a leg, or rides it as passengers.
+pub type Role = flying | deadhead
+pub data Step { leg: Id<Leg>, role: Role }
+
+// A crew's legs, in the planner's order, which may not be one that can be flown.
+pub data Pairing { steps: List<Step> = [] }
+
+// Whether every leg of the pairing is one of the day's.
+pub fn Pairing.belongs_to(self, day: Day) -> Bool { @steps.all(step => day.legs.has(step.leg)) }
+
+// A reason why a pairing isn't accepted. A number is the position of the step that can't be reached
+// from the one before it.
+pub type Fault =
+  | starts_away(Airport)
+  | wrong_airport(Size)
+  | short_turn(Size)
+  | ends_away(start: Airport, end: Airport)
+
+// The rule for accepting a pairing, which `faults` is proved against.
+pub spec fn is_legal(steps: [Step], day: Day) -> Bool {
+  if steps.size == 0 { return true }
+  is_chain(steps, day)
+    and day.legs.at(steps[0].leg).from.is_base
+    and day.legs.at(steps[steps.size - 1].leg).to == day.legs.at(steps[0].leg).from
+}
+
+spec fn is_chain(steps: [Step], day: Day) -> Bool {
+  (every step in steps { day.legs.has(step.leg) }) and every i in 1..steps.size {
+    connects(day.legs.at(steps[i - 1].leg), day.legs.at(steps[i].leg))
+  }
+}
+
+spec fn connects(previous: Leg, next: Leg) -> Bool {
+  next.from == previous.to and next.departs >= previous.arrives + 30
+}
+
+// Lists everything that keeps the pairing from being accepted. An empty pairing has no faults.
+pub fn Pairing.faults(self, day: Day) -> List<Fault> {
+  require @belongs_to(day)
+  claim result.is_empty() == is_legal(@steps, day)
+
+  var faults = List<Fault>()
+  if @steps.is_empty() { return faults }
+
+  start = day.legs.at(@steps[0].leg).from
+  if not start.is_base { faults.push(:starts_away(start)) }
+
+  for at in 1..@steps.size {
+    invariant faults.is_empty() == (start.is_base and is_chain(@steps[..at], day))
+
+    previous = day.legs.at(@steps[at - 1].leg)
+    next = day.legs.at(@steps[at].leg)
+    if next.from != previous.to { faults.push(:wrong_airport(at)) }
+    if next.departs - previous.arrives < min_turn_minutes { faults.push(:short_turn(at)) }
+  }
+
+  end = day.legs.at(@steps[@steps.size - 1].leg).to
+  if start.is_base and end != start { faults.push(:ends_away(start, end)) }
+  faults
+}
+
+// No crew is ever due on two aircraft at once, however far apart the legs are in its pairing.
+pub proof fn legal_legs_never_overlap(steps: [Step], day: Day, earlier: Int, later: Int) {
+  require is_legal(steps, day), 0 <= earlier < later < steps.size
+  claim day.legs.at(steps[earlier].leg).arrives < day.legs.at(steps[later].leg).departs
+
+  if earlier < later - 1 { legal_legs_never_overlap(steps, day, earlier, later - 1) }
+}

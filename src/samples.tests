@@ -1,0 +1,31 @@
+// A small day for the tests to share.
+import ./day { Airport, Day, Leg, Minute }
+import ./pairing { Pairing, Step }
+
+// Makes a leg from clock times, so that 630 means 06:30.
+pub fn leg(from: Airport, to: Airport, departs: Int, arrives: Int) -> Leg {
+  Leg { from, to, departs: minute(departs), arrives: minute(arrives) }
+}
+
+fn minute(clock: Int) -> Minute { clock / 100 * 60 + clock % 100 }
+
+pub fn small_day() -> Day {
+  Day.new([
+    leg(:ord, :stl, 600, 700),    // 1
+    leg(:stl, :ord, 729, 829),    // 2, a minute too soon after 1
+    leg(:stl, :ord, 730, 830),    // 3, just late enough
+    leg(:ord, :atl, 900, 1100),   // 4
+    leg(:atl, :ord, 1400, 1600),  // 5
+    leg(:atl, :ord, 1401, 1601),  // 6
+  ])
+}
+
+// Makes a pairing from leg numbers. A negative number is a deadhead.
+pub fn pairing_of(day: Day, numbers: [Int]) -> Pairing {
+  Pairing {
+    steps: numbers.map(number => Step {
+      leg: day.find(number.abs()) else panic("no such leg"),
+      role: if number < 0 { :deadhead } else { :flying },
+    }),
+  }
+}
