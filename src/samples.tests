@@ -1,6 +1,7 @@
 // A small day for the tests to share.
 import ./day { Airport, Day, Leg, Minute }
 import ./pairing { Pairing, Step }
+import ./plan { Change, Pick, Plan }
 
 // Makes a leg from clock times, so that 630 means 06:30.
 pub fn leg(from: Airport, to: Airport, departs: Int, arrives: Int) -> Leg {
@@ -28,4 +29,18 @@ pub fn pairing_of(day: Day, numbers: [Int]) -> Pairing {
       role: if number < 0 { :deadhead } else { :flying },
     }),
   }
+}
+
+// Makes a plan whose pairings, from A on, have these legs. A negative number is a deadhead.
+pub fn plan_of(day: Day, pairings: [List<Int>]) -> Plan {
+  var plan = Plan.new(day)
+  for letter, numbers in pairings { plan.apply(letter, adding(numbers)) }
+  plan
+}
+
+pub fn adding(numbers: [Int]) -> Change {
+  :add(numbers.map(number => Pick {
+    number: number.abs(),
+    role: if number < 0 { :deadhead } else { :flying },
+  }))
 }
