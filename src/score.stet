@@ -1,0 +1,65 @@
+// What a plan costs. Points are penalties, so the lower score wins.
+import idmap { Id }
+import ./day { Leg }
+import ./duty { duty_of }
+import ./plan { Plan, is_all_legal }
+
+pub const points_per_uncovered_leg = 100
+pub const points_per_deadhead = 30
+pub const points_per_breach = 70
+
+pub data Score { uncovered: Int, deadheads: Int, breaches: Int }
+
+pub fn Score.points(self) -> Int {
+  claim result == 100 * @uncovered + 30 * @deadheads + 70 * @breaches
+
+  @uncovered * points_per_uncovered_leg
+    + @deadheads * points_per_deadhead
+    + @breaches * points_per_breach
+}
+
+pub fn score(plan: Plan) -> Score {
+  proved require is_all_legal(plan)
+  claim result.uncovered
+    == range_list(1, plan.day.legs.size() + 1).count(number => is_uncovered(plan, number))
+
+  // However many pairings there are, a plan never leaves more uncovered than the day has.
+  claim 0 <= result.uncovered <= plan.day.legs.size()
+
+  // Only one crew can work a leg, so any other that's down to fly it rides as passengers.
+  extra_crews = plan.day.legs.ids().sum(leg => max(crews_flying(plan, leg) - 1, 0))
+  riders = plan.pairings.sum(pairing => pairing.steps.count(step => step.role is :deadhead))
+  Score {
+    uncovered: uncovered_legs(plan).size,
+    deadheads: riders + extra_crews,
+    breaches: plan.pairings.sum(pairing => duty_of(pairing, plan.day).breaches().size),
+  }
+}
+
+// Whether the day has a leg with this number, and no crew flies it.
+spec fn is_uncovered(plan: Plan, number: Int) -> Bool {
+  1 <= number <= plan.day.legs.size() and every pairing in plan.pairings {
+    every step in pairing.steps {
+      step.leg != plan.day.legs.id_at(number - 1) or step.role is :deadhead
+    }
+  }
+}
+
+// Returns the numbers of the legs that no crew flies.
+pub fn uncovered_legs(plan: Plan) -> List<Int> {
+  claim result
+    == range_list(1, plan.day.legs.size() + 1).filter(number => is_uncovered(plan, number))
+
+  var numbers = List<Int>()
+  for at in 0..plan.day.legs.size() {
+    if crews_flying(plan, plan.day.legs.id_at(at)) == 0 { numbers.push(at + 1) }
+  }
+
+  numbers
+}
+
+pub fn crews_flying(plan: Plan, leg: Id<Leg>) -> Int {
+  plan.pairings.count(
+    pairing => pairing.steps.any(step => step.leg == leg and step.role is :flying)
+  )
+}
