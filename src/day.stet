@@ -1,14 +1,15 @@
 // A flight day: the airports, and the legs that are flown between them.
 import idmap { Id, IdMap }
 
-pub table Airport | code: Str | is_base: Bool {
-  ord             | "ORD"     | true
-  atl             | "ATL"     | true
-  stl             | "STL"     | false
-  bna             | "BNA"     | false
-  dtw             | "DTW"     | false
-  clt             | "CLT"     | false
-  pit             | "PIT"     | false
+// `east` and `north` place an airport on the map, in miles.
+pub table Airport | code: Str | is_base: Bool | east: Int | north: Int {
+  ord             | "ORD"     | true          | 167       | 620
+  atl             | "ATL"     | true          | 355       | 44
+  stl             | "STL"     | false         | 34        | 397
+  bna             | "BNA"     | false         | 233       | 215
+  dtw             | "DTW"     | false         | 413       | 635
+  clt             | "CLT"     | false         | 543       | 152
+  pit             | "PIT"     | false         | 582       | 517
 }
 
 // Minutes after midnight. Every airport uses the same clock.

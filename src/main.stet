@@ -7,19 +7,22 @@ import serving
 import sockets { Sockets }
 import ./room { Room }
 import ./server
+import ./timetable { DayNumber, day_count }
 
 // Serves a two-player crew pairing game. Players connect with a line client, such as nc.
 data Options is cli.Cli {
   listen: net.Address,  // where planners connect, as HOST:PORT
+  day: DayNumber?,      // the number of the first flight day, which is otherwise random
 }
 
 fn main() {
-  Options { listen: address } = cli.read<Options>("pairing-duel")
+  Options { listen: address, day } = cli.read<Options>("pairing-duel")
+  first_day = day else (1 + Random.below(day_count))
   _serving = serving.begin()
   socket = net.listen(address.host, address.port)
   bound = Sockets.local_address(socket)?.endpoint() else panic("a TCP listener has an address")
   _ = sockets.until_signal([:term, :int], 5s, () => {
     Console.line("listening on {address.line_with_port(bound.port)}")
-    server.serve(socket.id(), Room.new())
+    server.serve(socket.id(), Room.new(first_day))
   })
 }

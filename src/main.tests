@@ -1,8 +1,10 @@
 // These tests run the real main on a simulated network and clock.
 import server/scenarios { checkpoint, send_sigterm, write_bytes }
+import ./screens
+import ./timetable { flight_day }
 
 fn with_server(scenario: fn()) {
-  scenarios.run(main, settings: ["--listen", "127.0.0.1:8090"], scenario)
+  scenarios.run(main, settings: ["--listen", "127.0.0.1:8090", "--day", "1"], scenario)
 }
 
 // Sends text on the named connection, which stays open, and returns what arrives within a second.
@@ -49,5 +51,12 @@ test "a shutdown tells the clients, and doesn't wait long for them" with scenari
     expect since.exit_codes() == [0]
     expect checkpoint().at - since.at < 3000
     expect send_last("ann", "") == "* the server is shutting down\n"
+  })
+}
+
+test "legs lists the day that --day names" with scenarios {
+  with_server(() => {
+    connect("ann")
+    expect send("ann", "legs\n") == "{screens.timetable(flight_day(1))}\n"
   })
 }

@@ -1,0 +1,69 @@
+// Makes up flight days. Most legs come from round trips that a crew could fly, so a good plan
+// exists. A few stray legs fit no trip, so a planner has to weigh deadheads against leaving them.
+import random { Rng }
+import ./day { Airport, Day, Leg, Minute }
+
+pub const day_count = 9999
+pub type DayNumber = Int where 1 <= it <= day_count
+
+const trips_per_base = 3
+const stray_legs = 3
+
+// The same number always gives the same day.
+pub fn flight_day(number: DayNumber) -> Day {
+  var rng = random.new(number), legs = List<Leg>()
+  for base in Airport.all.filter(airport => airport.is_base) {
+    for _ in 0..trips_per_base { legs.append(round_trip(edit rng, base)) }
+  }
+
+  // These leave in the busy hours, when there are other legs to get a crew there and back.
+  for _ in 0..stray_legs {
+    from = airport_except(edit rng, [])
+    to = airport_except(edit rng, [from])
+    legs.push(flight(from, to, minutes_between(edit rng, 9 * 60, 12 * 60)))
+  }
+
+  Day.new(legs)
+}
+
+fn round_trip(edit rng: Rng, base: Airport) -> List<Leg> {
+  var legs = List<Leg>(), from = base, departs = minutes_between(edit rng, 5 * 60, 11 * 60)
+  leg_count = rng.between(3, 4)
+  for number in 1..=leg_count {
+    to = if number == leg_count { base } else { airport_except(edit rng, [from, base]) }
+    leg = flight(from, to, departs)
+    legs.push(leg)
+    from = to
+    departs = on_the_day(leg.arrives + minutes_between(edit rng, 30, 60))
+  }
+
+  legs
+}
+
+fn flight(from: Airport, to: Airport, departs: Minute) -> Leg {
+  require from != to
+
+  miles = F64(from.east - to.east).hypot(F64(from.north - to.north)).to_int(0, 1000)
+    else panic("the map is under 1,000 miles across")
+
+  // Taxiing and climbing take 40 minutes, and an aircraft cruises 40 miles in every five.
+  Leg { from, to, departs, arrives: on_the_day(departs + 40 + miles / 40 * 5) }
+}
+
+fn airport_except(edit rng: Rng, excluded: [Airport]) -> Airport {
+  claim not excluded.has(result)
+
+  others = Airport.all.filter(airport => not excluded.has(airport))
+  rng.choice(others) else panic("there are airports to choose from")
+}
+
+// Picks a multiple of five minutes.
+fn minutes_between(edit rng: Rng, low: Minute, high: Minute) -> Minute {
+  require low <= high
+
+  rng.between(low / 5, high / 5) * 5
+}
+
+fn on_the_day(minute: Int) -> Minute {
+  Minute.of(minute) else panic("trips start early enough to end by midnight")
+}
