@@ -80,3 +80,17 @@ pub fn Duel.vacate(edit self, seat: Seat) {
 
   if not @is_revealed() { @sides[Int(seat)] = Side.new(@day) }
 }
+
+// Whether two duels differ in nothing but the plan of this seat's rival.
+pub spec fn Duel.looks_the_same(self, other: Duel, seat: Seat) -> Bool {
+  identical(@day, other.day)
+    and identical(@side(seat), other.side(seat))
+    and @has_committed(seat.rival()) == other.has_committed(seat.rival())
+}
+
+// Until both have committed, a planner's view says nothing about the rival's plan.
+pub proof fn view_ignores_rival(one: Duel, other: Duel, seat: Seat) {
+  require one.looks_the_same(other, seat)
+  require not (one.has_committed(:first) and one.has_committed(:second))
+  claim identical(one.view(seat), other.view(seat))
+}

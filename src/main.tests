@@ -1,5 +1,6 @@
 // These tests run the real main on a simulated network and clock.
 import server/scenarios { checkpoint, send_sigterm, write_bytes }
+import ./plan { Plan }
 import ./screens
 import ./timetable { flight_day }
 
@@ -57,6 +58,6 @@ test "a shutdown tells the clients, and doesn't wait long for them" with scenari
 test "legs lists the day that --day names" with scenarios {
   with_server(() => {
     connect("ann")
-    expect send("ann", "legs\n") == "{screens.timetable(flight_day(1))}\n"
+    expect send("ann", "legs\n") == "{screens.timetable(Plan.new(flight_day(1)))}\n"
   })
 }

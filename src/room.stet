@@ -1,5 +1,6 @@
 // The room where the duel is played. It answers each client's lines, and knows nothing of sockets.
 import ./day { Day }
+import ./plan { Plan }
 import ./screens
 import ./timetable { DayNumber }
 
@@ -19,7 +20,7 @@ pub fn Room.connect(edit self, client: ClientId) { @say(client, "Welcome to Pair
 pub fn Room.receive(edit self, client: ClientId, line: Str) {
   match line.words().list() {
     [] => {}
-    ["legs"] => @say(client, screens.timetable(@day))
+    ["legs"] => @say(client, screens.timetable(Plan.new(@day)))
     ["quit"] => @dismiss(client, "Goodbye.")
     else => @say(client, "error: unknown command")
   }

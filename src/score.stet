@@ -8,7 +8,10 @@ pub const points_per_uncovered_leg = 100
 pub const points_per_deadhead = 30
 pub const points_per_breach = 70
 
-pub data Score { uncovered: Int, deadheads: Int, breaches: Int }
+pub type Count = Int where 0 <= it <= 1 << 32
+pub data Score { uncovered: Count, deadheads: Count, breaches: Count }
+
+fn count(number: Int) -> Count { Count.of(number) else panic("a day has only dozens of legs") }
 
 pub fn Score.points(self) -> Int {
   claim result == 100 * @uncovered + 30 * @deadheads + 70 * @breaches
@@ -29,10 +32,11 @@ pub fn score(plan: Plan) -> Score {
   // Only one crew can work a leg, so any other that's down to fly it rides as passengers.
   extra_crews = plan.day.legs.ids().sum(leg => max(crews_flying(plan, leg) - 1, 0))
   riders = plan.pairings.sum(pairing => pairing.steps.count(step => step.role is :deadhead))
+  breaches = plan.pairings.sum(pairing => duty_of(pairing, plan.day).breaches().size)
   Score {
-    uncovered: uncovered_legs(plan).size,
-    deadheads: riders + extra_crews,
-    breaches: plan.pairings.sum(pairing => duty_of(pairing, plan.day).breaches().size),
+    uncovered: count(uncovered_legs(plan).size),
+    deadheads: count(riders + extra_crews),
+    breaches: count(breaches),
   }
 }
 

@@ -1,18 +1,127 @@
 // The text that planners read. No text here ends in a newline.
 import ./day { Airport, Day, Leg }
+import ./duty { Duty, DutyRule, duty_of }
+import ./pairing { Fault, Pairing, Step, min_turn_minutes }
+import ./plan { ChangeError, Letter, Plan, letter_count }
+import ./score { uncovered_legs }
+
+pub fn letter_name(letter: Letter) -> Text { "{Char(u8('A' + letter))}" }
 
 fn clock(minute: Int) -> Text { "{(minute / 60).zero_pad(2)}:{(minute % 60).zero_pad(2)}" }
+fn hours(minutes: Int) -> Text { "{minutes / 60}h{(minutes % 60).zero_pad(2)}" }
 
-fn route(leg: Leg) -> Text {
-  "{leg.from.code} {clock(leg.departs)} - {leg.to.code} {clock(leg.arrives)}"
+fn leg_line(label: Str, leg: Leg) -> Text {
+  "{label.pad_start(4)}  {leg.from.code} {clock(leg.departs)} - {leg.to.code} {clock(leg.arrives)}"
+}
+
+// Marks a deadhead as planners type it, with a d in front.
+fn marked(step: Step, label: Str) -> Text {
+  if step.role is :deadhead { "d{label}" } else { label }
+}
+
+fn step_lines(pairing: Pairing, day: Day) -> List<Text> {
+  require pairing.belongs_to(day)
+
+  pairing.steps.map(
+    step => leg_line(marked(step, "{day.number_of(step.leg)}"), day.legs.at(step.leg))
+  )
 }
 
 fn bases() -> Text {
   Airport.all.filter(airport => airport.is_base).map(airport => airport.code).join(" and ")
 }
 
-pub fn timetable(day: Day) -> Text {
-  var lines: List<Text> = ["{day.legs.size()} legs. The crew bases are {bases()}."]
-  for at, leg in day.legs.values { lines.push("{"{at + 1}".pad_start(4)}  {route(leg)}") }
+// Lists the day's legs, each with the plan's pairings that use it.
+pub fn timetable(plan: Plan) -> Text {
+  legs = plan.day.legs
+  var lines: List<Text> = ["{legs.size()} legs. The crew bases are {bases()}."]
+  for at, leg in legs.values {
+    var line = leg_line("{at + 1}", leg)
+    for letter, pairing in plan.pairings {
+      step = pairing.steps.first_where(each => each.leg == legs.id_at(at)) else continue
+      line.add("  {marked(step, letter_name(letter))}")
+    }
+
+    lines.push(line)
+  }
+
   lines.join("\n")
+}
+
+// Shows one pairing, with the result of checking it.
+pub fn pairing_report(plan: Plan, letter: Letter) -> Text {
+  pairing = plan.pairings[letter]
+  if pairing.steps.is_empty() { return "Pairing {letter_name(letter)} is empty." }
+
+  faults = pairing.faults(plan.day)
+  duty = duty_of(pairing, plan.day)
+  verdict = if faults.is_empty() { "accepted" } else { "a draft, and not accepted" }
+  var lines: List<Text> = ["Pairing {letter_name(letter)} is {verdict}."]
+  lines.append(step_lines(pairing, plan.day))
+  lines.push("      {DutyRule.all.map(rule => describe(rule, duty.amount(rule))).join(", ")}")
+  for fault in faults { lines.push("   !  {fault_text(fault, pairing, plan.day)}") }
+  lines.append(breach_lines(duty))
+  lines.join("\n")
+}
+
+fn fault_text(fault: Fault, pairing: Pairing, day: Day) -> Text {
+  require pairing.belongs_to(day)
+
+  match fault {
+    :starts_away(start) => "it starts at {start.code}, which isn't a crew base"
+    :ends_away(start, end) => "it ends at {end.code}, and has to get back to {start.code}"
+    :wrong_airport(at) => {
+      (previous_number, previous) = numbered_leg(pairing, day, at - 1)
+      (number, leg) = numbered_leg(pairing, day, at)
+      "leg {number} leaves {leg.from.code}, but leg {previous_number} lands at {previous.to.code}"
+    }
+    :short_turn(at) => {
+      (previous_number, previous) = numbered_leg(pairing, day, at - 1)
+      (number, leg) = numbered_leg(pairing, day, at)
+      ready = clock(previous.arrives + min_turn_minutes)
+      "leg {number} leaves at {clock(leg.departs)}, but after leg {previous_number} the crew is ready at {ready}"
+    }
+  }
+}
+
+fn numbered_leg(pairing: Pairing, day: Day, at: Int) -> (Int, Leg) {
+  require pairing.belongs_to(day)
+
+  step = pairing.steps.get(at) else panic("a fault names a step that has one before it")
+  (day.number_of(step.leg), day.legs.at(step.leg))
+}
+
+fn describe(rule: DutyRule, amount: Int) -> Text {
+  match rule {
+    :minutes_on_duty => "{hours(amount)} on duty"
+    :minutes_flying => "{hours(amount)} flying"
+    :legs_flown => "{amount.with_noun("leg", "legs")} flown"
+  }
+}
+
+fn breach_lines(duty: Duty) -> List<Text> {
+  duty.breaches().map(rule => "   !  breach: over {describe(rule, rule.limit)}")
+}
+
+// Shows every pairing that's in use, and what's left to cover.
+pub fn plan_report(plan: Plan) -> Text {
+  var parts = List<Text>()
+  for letter in 0..letter_count {
+    if not plan.pairings[letter].steps.is_empty() { parts.push(pairing_report(plan, letter)) }
+  }
+
+  if parts.is_empty() { return "You have no pairings." }
+  uncovered = uncovered_legs(plan)
+  parts.push("Uncovered legs: {if uncovered.is_empty() { "none" } else { spaced(uncovered) }}")
+  parts.join("\n")
+}
+
+fn spaced(numbers: [Int]) -> Text { numbers.map(number => "{number}").join(" ") }
+
+pub fn change_error(error: ChangeError, letter: Letter) -> Text {
+  match error {
+    :no_such_leg(number) => "there is no leg {number}"
+    :not_in_pairing(number) => "leg {number} isn't in pairing {letter_name(letter)}"
+    :no_such_position(last) => "the position has to be from 1 to {last}"
+  }
 }

@@ -1,11 +1,35 @@
-import ./samples { small_day }
+import ./samples { plan_of, small_day }
 
-expect timetable(small_day()) == """
+expect timetable(plan_of(small_day(), [[4, 5], [-4, 6]])) == """
   6 legs. The crew bases are ORD and ATL.
      1  ORD 06:00 - STL 07:00
      2  STL 07:29 - ORD 08:29
      3  STL 07:30 - ORD 08:30
-     4  ORD 09:00 - ATL 11:00
+     4  ORD 09:00 - ATL 11:00  A  dB
+     5  ATL 14:00 - ORD 16:00  A
+     6  ATL 14:01 - ORD 16:01  B
+  """
+
+expect plan_report(plan_of(small_day(), [])) == "You have no pairings."
+
+expect plan_report(plan_of(small_day(), [[1, 3, -4, 5], [], [4, 1], [3]])) == """
+  Pairing A is accepted.
+     1  ORD 06:00 - STL 07:00
+     3  STL 07:30 - ORD 08:30
+    d4  ORD 09:00 - ATL 11:00
      5  ATL 14:00 - ORD 16:00
-     6  ATL 14:01 - ORD 16:01
+        10h00 on duty, 4h00 flying, 3 legs flown
+     !  breach: over 9h00 on duty
+  Pairing C is a draft, and not accepted.
+     4  ORD 09:00 - ATL 11:00
+     1  ORD 06:00 - STL 07:00
+        5h00 on duty, 3h00 flying, 2 legs flown
+     !  leg 1 leaves ORD, but leg 4 lands at ATL
+     !  leg 1 leaves at 06:00, but after leg 4 the crew is ready at 11:30
+     !  it ends at STL, and has to get back to ORD
+  Pairing D is a draft, and not accepted.
+     3  STL 07:30 - ORD 08:30
+        1h00 on duty, 1h00 flying, 1 leg flown
+     !  it starts at STL, which isn't a crew base
+  Uncovered legs: 2 6
   """

@@ -1,0 +1,74 @@
+// Makes a seated planner's move in the duel, and words the reply.
+import ./command { Move }
+import ./duel { Duel, Refusal, Seat }
+import ./plan { ChangeError, Letter, Plan }
+import ./screens
+
+pub fn respond(edit duel: Duel, seat: Seat, move: Move) -> Text {
+  reply_text(make_move(edit duel, seat, move))
+}
+
+// All that goes into a reply.
+type Reply =
+  | legs(Plan)
+  | whole_plan(Plan)
+  | pairing(Plan, Letter)
+  | committed
+  | refused(Refusal)
+  | bad_change(ChangeError, Letter)
+
+fn make_move(edit duel: Duel, seat: Seat, move: Move) -> Reply {
+  match move {
+    :show_legs => :legs(own_plan(duel, seat))
+    :show_plan => :whole_plan(own_plan(duel, seat))
+    :change(letter, change) => {
+      duel.apply(seat, letter, change) catch e {
+        return match e {
+          Refusal(refusal) => :refused(refusal)
+          ChangeError(error) => :bad_change(error, letter)
+        }
+      }
+
+      :pairing(own_plan(duel, seat), letter)
+    }
+    :commit => {
+      duel.commit(seat) catch refusal { return :refused(refusal) }
+      :committed
+    }
+  }
+}
+
+fn own_plan(duel: Duel, seat: Seat) -> Plan {
+  match duel.view(seat) {
+    :hidden(mine) | :revealed(mine, _) => mine
+  }
+}
+
+fn reply_text(reply: Reply) -> Text {
+  match reply {
+    :legs(plan) => screens.timetable(plan)
+    :whole_plan(plan) => screens.plan_report(plan)
+    :pairing(plan, letter) => screens.pairing_report(plan, letter)
+    :committed => "Your plan is committed."
+    :refused(:already_committed) => "error: your plan is committed, so it can't change"
+    :refused(:has_draft(letter)) =>
+      "error: pairing {screens.letter_name(letter)} is a draft. Finish it or clear it first"
+    :bad_change(error, letter) => "error: {screens.change_error(error, letter)}"
+  }
+}
+
+// Until both have committed, the reply to a move is the same whatever the rival's plan holds. So is
+// the planner's side of the duel afterward, which carries this on to the next move.
+pub fn reply_ignores_rival(
+  take one: Duel,
+  take other: Duel,
+  seat: Seat,
+  move: Move,
+) -> ProofOnly<Bool> {
+  proved require one.looks_the_same(other, seat)
+  claim result
+
+  reply = make_move(edit one, seat, move)
+  other_reply = make_move(edit other, seat, move)
+  proof_only(identical(reply, other_reply) and one.looks_the_same(other, seat))
+}
