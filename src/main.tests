@@ -1,4 +1,5 @@
 // These tests run the real main on a simulated network and clock.
+import tasks
 import server/scenarios { checkpoint, send_sigterm, write_bytes }
 import ./plan { Plan }
 import ./screens
@@ -55,9 +56,52 @@ test "a shutdown tells the clients, and doesn't wait long for them" with scenari
   })
 }
 
-test "legs lists the day that --day names" with scenarios {
+fn join(name: Str) -> Text {
+  connect(name)
+  send(name, "join {name}\n")
+}
+
+fn seat_both() {
+  _ = join("ann")
+  _ = join("bo")
+  expect receive("ann") == "* bo has joined\n"
+}
+
+test "two planners get the same legs, and a third client gets no seat" with scenarios {
   with_server(() => {
-    connect("ann")
-    expect send("ann", "legs\n") == "{screens.timetable(Plan.new(flight_day(1)))}\n"
+    seat_both()
+    legs = "{screens.timetable(Plan.new(flight_day(1)))}\n"
+    expect send("ann", "legs\n") == legs
+    expect send("bo", "legs\n") == legs
+
+    expect join("cy") == "error: both seats are taken\n"
+    expect send("cy", "plan\n") == "error: you need a seat first. Type join NAME\n"
+  })
+}
+
+test "one client can't take both seats, and two planners can't share a name" with scenarios {
+  with_server(() => {
+    _ = join("ann")
+    expect send("ann", "join bo\n") == "error: you already have a seat\n"
+    expect join("ANN") == "error: your rival has that name\n"
+  })
+}
+
+test "of four clients who join at once, two are seated" with scenarios {
+  with_server(() => {
+    replies = simulate(only: [], () => tasks.map_index(4, i => join("planner{i}")))
+    expect replies.count(reply => reply.contains("Day 1 has")) == 2
+    expect replies.count(reply => reply == "error: both seats are taken\n") == 2
+  })
+}
+
+test "whoever takes an open seat doesn't get the plan that was made there" with scenarios {
+  with_server(() => {
+    seat_both()
+    expect send("bo", "add A 1 3 9\n").starts_with("Pairing A is accepted.")
+    expect send_last("bo", "quit\n") == "Goodbye.\n"
+    expect receive("ann") == "* bo has left, and the seat is open\n"
+    expect join("cy").contains("Your rival is ann.")
+    expect send("cy", "plan\n") == "You have no pairings.\n"
   })
 }

@@ -1,7 +1,8 @@
-// The room where the duel is played. It answers each client's lines, and knows nothing of sockets.
-import ./day { Day }
-import ./plan { Plan }
-import ./screens
+// The room where the duel is played. It seats two planners and answers each client's lines, and
+// knows nothing of sockets.
+import ./command { Move, Name }
+import ./duel { Duel, Seat }
+import ./play
 import ./timetable { DayNumber }
 
 pub type ClientId = distinct Int
@@ -9,24 +10,95 @@ pub type ClientId = distinct Int
 // Something for the server to do. A text has no final newline.
 pub type Output = say(ClientId, Text) | hang_up(ClientId)
 
-pub type Room { day: Day, outputs: Deque<Output> = Deque() }
+type Planner { name: Name, client: ClientId }
 
-pub fn Room.new(first_day: DayNumber) -> Room { Room { day: timetable.flight_day(first_day) } }
+pub type Room {
+  day_number: DayNumber,
+  duel: Duel,
+  planners: [Planner?; 2] = [none, none],
+  outputs: Deque<Output> = Deque(),
+}
+
+pub fn Room.new(day_number: DayNumber) -> Room {
+  Room { day_number, duel: Duel.new(timetable.flight_day(day_number)) }
+}
 
 pub fn Room.next_output(edit self) -> Output? { @outputs.pop_front() }
 
-pub fn Room.connect(edit self, client: ClientId) { @say(client, "Welcome to Pairing Duel.") }
+pub fn Room.connect(edit self, client: ClientId) {
+  @say(client, "Welcome to Pairing Duel. Type join NAME to play.")
+}
+
+pub fn Room.disconnect(edit self, client: ClientId) {
+  if @seat_of(client) is some(seat) { @vacate(seat) }
+}
 
 pub fn Room.receive(edit self, client: ClientId, line: Str) {
-  match line.words().list() {
-    [] => {}
-    ["legs"] => @say(client, screens.timetable(Plan.new(@day)))
-    ["quit"] => @dismiss(client, "Goodbye.")
-    else => @say(client, "error: unknown command")
+  parsed = command.parse(line) catch e {
+    return match e {
+      :unknown_command => @say(client, "error: unknown command")
+      :usage(form) => @say(client, "error: {form}")
+    }
+  }
+
+  match (parsed else return, @seat_of(client)) {
+    (:join(name), none) => @join(client, name)
+    (:join(_), some(_)) => @say(client, "error: you already have a seat")
+    (:play(move), some(seat)) => @play(seat, move)
+    (:play(_), none) => @say(client, "error: you need a seat first. Type join NAME")
+    (:quit, _) => @dismiss(client, "Goodbye.")
   }
 }
 
+// Seats
+
+fn Room.planner(self, seat: Seat) -> edit Planner? { @planners[Int(seat)] }
+
+fn Room.seat_of(self, client: ClientId) -> Seat? {
+  Seat.all.first_where(seat => @planner(seat)?.client == client)
+}
+
+fn Room.join(edit self, client: ClientId, name: Name) {
+  seat = Seat.all.first_where(each => @planner(each) is none)
+    else return @say(client, "error: both seats are taken")
+  rival_name = @planner(seat.rival())?.name
+  if rival_name is some(taken) and taken.equals_no_case_ascii(name) {
+    return @say(client, "error: your rival has that name")
+  }
+
+  @planners[Int(seat)] = Planner { name, client }
+  @tell(seat, @situation(seat))
+  @tell(seat.rival(), "* {name} has joined")
+}
+
+fn Room.vacate(edit self, seat: Seat) {
+  planner = @planners[Int(seat)].take() else return
+  @duel.vacate(seat)
+  @tell(seat.rival(), "* {planner.name} has left, and the seat is open")
+}
+
+// Playing
+
+fn Room.play(edit self, seat: Seat, move: Move) {
+  @tell(seat, play.respond(edit @duel, seat, move))
+}
+
+fn Room.situation(self, seat: Seat) -> Text {
+  rival = match @planner(seat.rival()) {
+    none => "You have no rival yet, but you can start planning."
+    some(planner) => "Your rival is {planner.name}."
+  }
+
+  "Day {@day_number} has {@duel.day.legs.size()} legs. {rival} Type legs to see them."
+}
+
+// Output
+
 fn Room.say(edit self, client: ClientId, text: Str) { @outputs.push_back(:say(client, text)) }
+
+fn Room.tell(edit self, seat: Seat, text: Str) {
+  if @planner(seat)?.client is some(client) { @say(client, text) }
+}
 
 fn Room.dismiss(edit self, client: ClientId, last_words: Str) {
   @say(client, last_words)

@@ -92,6 +92,7 @@ fn Server.send(edit self, client: ClientId, text: Str) {
 fn Server.hang_up(edit self, client: ClientId) {
   if @readers.swap_remove(client) is none { return }
   @connections.close(client)
+  @room.disconnect(client)
 }
 
 fn Server.say_goodbye(edit self) {
