@@ -105,3 +105,68 @@ test "whoever takes an open seat doesn't get the plan that was made there" with 
     expect send("cy", "plan\n") == "You have no pairings.\n"
   })
 }
+
+test "the second commit reveals both plans to both planners, and then neither can change"
+    with scenarios {
+  with_server(() => {
+    seat_both()
+    _ = send("ann", "add A 1 3 9\n")
+    expect send("ann", "commit\n") == "Your plan is committed.\n"
+    expect receive("bo") == "* ann has committed\n"
+
+    _ = send("bo", "add A 2 7 13\nadd B d1 3 9\n")
+    for board in [send("bo", "commit\n"), receive("ann")] {
+      expect board.contains("1  ORD 05:15 - BNA 06:45") and board.contains("13  CLT 10:50")
+      expect board.contains("bo wins, with 1830 penalty points to 2000.")
+    }
+
+    for name in ["ann", "bo"] {
+      expect send(name, "clear A\n") == "error: your plan is committed, so it can't change\n"
+      expect send(name, "commit\n") == "error: your plan is committed, so it can't change\n"
+    }
+  })
+}
+
+test "planners who commit at once each get one reveal" with scenarios {
+  with_server(() => {
+    seat_both()
+    names = ["ann", "bo"]
+    replies =
+      simulate(only: [], () => tasks.map(names, name => send(name, "commit\n") + receive(name)))
+    expect replies.all(reply => reply.count("It's a draw") == 1)
+  })
+}
+
+// Plays one planner's moves, and returns all that the rival and a bystander are sent meanwhile.
+fn seen_by_others(planner: Str, rival: Str, moves: Str) -> Text {
+  var seen = ""
+  with_server(() => {
+    seat_both()
+    connect("bystander")
+    _ = send(rival, "add A 1 3 9\n")
+    for line in moves.lines() + ["commit"] { _ = send(planner, "{line}\n") }
+    for name in [rival, "bystander"] {
+      seen.add(send(name, "legs\nplan\nadd B 2 7 13\nadd C 1\nremove D 4\ncommit\n"))
+    }
+  })
+
+  seen
+}
+
+test "what others are sent before the reveal is the same whatever a planner builds" with scenarios {
+  (planner, rival) = each(("ann", "bo"), ("bo", "ann"))
+  moves = "add A 1 3 9\nadd B 13 2 7\ncommit\nmove B 13 3\nadd D 4 99\nadd D 4\nclear D\nplan\nlegs"
+  seen = seen_by_others(planner, rival, moves)
+  expect seen.starts_with("* {planner} has committed\n23 legs.")
+  expect seen == seen_by_others(planner, rival, "")
+}
+
+test "a planner who has seen the reveal can't come back and plan that day again" with scenarios {
+  with_server(() => {
+    seat_both()
+    _ = send("ann", "commit\n")
+    _ = send("bo", "commit\nquit\n")
+    expect join("bo2").contains("Day 2 has")
+    expect receive("ann").contains("* bo2 has joined\nDay 2 has")
+  })
+}

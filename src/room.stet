@@ -3,7 +3,8 @@
 import ./command { Move, Name }
 import ./duel { Duel, Seat }
 import ./play
-import ./timetable { DayNumber }
+import ./scoreboard
+import ./timetable { DayNumber, day_count }
 
 pub type ClientId = distinct Int
 
@@ -54,6 +55,10 @@ pub fn Room.receive(edit self, client: ClientId, line: Str) {
 
 fn Room.planner(self, seat: Seat) -> edit Planner? { @planners[Int(seat)] }
 
+fn Room.name(self, seat: Seat) -> Name {
+  @planner(seat)?.name else panic("a seat that has just played, or was revealed, is taken")
+}
+
 fn Room.seat_of(self, client: ClientId) -> Seat? {
   Seat.all.first_where(seat => @planner(seat)?.client == client)
 }
@@ -67,8 +72,10 @@ fn Room.join(edit self, client: ClientId, name: Name) {
   }
 
   @planners[Int(seat)] = Planner { name, client }
-  @tell(seat, @situation(seat))
   @tell(seat.rival(), "* {name} has joined")
+
+  // A newcomer has no part in a duel that's over.
+  if @duel.is_revealed() { @start_next_day() } else { @tell(seat, @situation(seat)) }
 }
 
 fn Room.vacate(edit self, seat: Seat) {
@@ -80,12 +87,31 @@ fn Room.vacate(edit self, seat: Seat) {
 // Playing
 
 fn Room.play(edit self, seat: Seat, move: Move) {
+  had_committed = @duel.has_committed(seat)
   @tell(seat, play.respond(edit @duel, seat, move))
+  if had_committed or not @duel.has_committed(seat) { return }
+
+  @tell(seat.rival(), "* {@name(seat)} has committed")
+  for each in Seat.all { @show_result(each) }
+}
+
+// Sends the planner both plans and their scores, if the duel is revealed.
+fn Room.show_result(edit self, seat: Seat) {
+  :revealed(mine, theirs) = @duel.view(seat) else return
+  @tell(seat, scoreboard.render(@name(seat), mine, @name(seat.rival()), theirs))
+}
+
+fn Room.start_next_day(edit self) {
+  @day_number = @day_number % day_count + 1
+  @duel = Duel.new(timetable.flight_day(@day_number))
+  for seat in Seat.all { @tell(seat, @situation(seat)) }
 }
 
 fn Room.situation(self, seat: Seat) -> Text {
   rival = match @planner(seat.rival()) {
     none => "You have no rival yet, but you can start planning."
+    some(planner) if @duel.has_committed(seat.rival()) =>
+      "Your rival, {planner.name}, has committed."
     some(planner) => "Your rival is {planner.name}."
   }
 

@@ -19,7 +19,7 @@ fn marked(step: Step, label: Str) -> Text {
   if step.role is :deadhead { "d{label}" } else { label }
 }
 
-fn step_lines(pairing: Pairing, day: Day) -> List<Text> {
+pub fn step_lines(pairing: Pairing, day: Day) -> List<Text> {
   require pairing.belongs_to(day)
 
   pairing.steps.map(
@@ -99,7 +99,7 @@ fn describe(rule: DutyRule, amount: Int) -> Text {
   }
 }
 
-fn breach_lines(duty: Duty) -> List<Text> {
+pub fn breach_lines(duty: Duty) -> List<Text> {
   duty.breaches().map(rule => "   !  breach: over {describe(rule, rule.limit)}")
 }
 
@@ -116,7 +116,7 @@ pub fn plan_report(plan: Plan) -> Text {
   parts.join("\n")
 }
 
-fn spaced(numbers: [Int]) -> Text { numbers.map(number => "{number}").join(" ") }
+pub fn spaced(numbers: [Int]) -> Text { numbers.map(number => "{number}").join(" ") }
 
 pub fn change_error(error: ChangeError, letter: Letter) -> Text {
   match error {

@@ -1,0 +1,79 @@
+// The reveal: both plans side by side, with their scores and the winner.
+import ./duty { duty_of }
+import ./plan { Plan, is_all_legal }
+import ./score { Count, Score, uncovered_legs }
+import ./screens
+
+const column_width = 40
+const numbers_per_line = 10
+
+pub fn render(left_name: Str, left: Plan, right_name: Str, right: Plan) -> Text {
+  proved require is_all_legal(left) and is_all_legal(right)
+
+  left_score = score.score(left)
+  right_score = score.score(right)
+  sections: List<Text> = [
+    side_by_side([heading(left_name)], [heading(right_name)]),
+    side_by_side(pairing_lines(left), pairing_lines(right)),
+    side_by_side(uncovered_lines(left), uncovered_lines(right)),
+    side_by_side(score_lines(left_score), score_lines(right_score)),
+    verdict(left_name, left_score, right_name, right_score),
+  ]
+  sections.join("\n\n")
+}
+
+fn heading(name: Str) -> Text { "== {name} ".pad_end(column_width - 4, '=') }
+
+fn pairing_lines(plan: Plan) -> List<Text> {
+  var lines = List<Text>()
+  for letter, pairing in plan.pairings {
+    if pairing.steps.is_empty() { continue }
+    lines.push("Pairing {screens.letter_name(letter)}")
+    lines.append(screens.step_lines(pairing, plan.day))
+    lines.append(screens.breach_lines(duty_of(pairing, plan.day)))
+  }
+
+  if lines.is_empty() { ["No pairings"] } else { lines }
+}
+
+fn uncovered_lines(plan: Plan) -> List<Text> {
+  numbers = uncovered_legs(plan)
+  if numbers.is_empty() { return ["Every leg is covered"] }
+
+  var lines: List<Text> = ["Uncovered legs"]
+  for chunk in numbers.chunks(numbers_per_line) { lines.push("   {screens.spaced(chunk)}") }
+  lines
+}
+
+fn score_lines(total: Score) -> List<Text> {
+  [
+    charge("Uncovered", total.uncovered, score.points_per_uncovered_leg),
+    charge("Deadheads", total.deadheads, score.points_per_deadhead),
+    charge("Breaches", total.breaches, score.points_per_breach),
+    "Penalty{figure(total.points(), 20)}",
+  ]
+}
+
+fn charge(label: Str, count: Count, price: u8) -> Text {
+  "{label.pad_end(9)}{figure(count, 4)} x{figure(price, 4)} ={figure(count * price, 6)}"
+}
+
+fn figure(number: Int, width: Size) -> Text { "{number}".pad_start(width) }
+
+fn verdict(left_name: Str, left: Score, right_name: Str, right: Score) -> Text {
+  if left.points() < right.points() {
+    "{left_name} wins, with {left.points()} penalty points to {right.points()}."
+  } else if right.points() < left.points() {
+    "{right_name} wins, with {right.points()} penalty points to {left.points()}."
+  } else {
+    "It's a draw, with {left.points()} penalty points each."
+  }
+}
+
+fn side_by_side(left: [Text], right: [Text]) -> Text {
+  List
+    .filled_by(max(left.size, right.size), row => {
+      copy "{(left.get(row) else "").pad_end(column_width)}{right.get(row) else ""}".trim_end()
+    })
+    .join("\n")
+}

@@ -1,0 +1,32 @@
+import ./samples { plan_of, small_day }
+
+fn board(left: [List<Int>], right: [List<Int>]) -> Text {
+  render("ann", plan_of(small_day(), left), "bo", plan_of(small_day(), right))
+}
+
+expect board([[1, 3, 4, 5]], [[1, 3], [4, 5], [-4, 6]]) == """
+  == ann =============================    == bo ==============================
+
+  Pairing A                               Pairing A
+     1  ORD 06:00 - STL 07:00                1  ORD 06:00 - STL 07:00
+     3  STL 07:30 - ORD 08:30                3  STL 07:30 - ORD 08:30
+     4  ORD 09:00 - ATL 11:00             Pairing B
+     5  ATL 14:00 - ORD 16:00                4  ORD 09:00 - ATL 11:00
+     !  breach: over 9h00 on duty            5  ATL 14:00 - ORD 16:00
+                                          Pairing C
+                                            d4  ORD 09:00 - ATL 11:00
+                                             6  ATL 14:01 - ORD 16:01
+
+  Uncovered legs                          Uncovered legs
+     2 6                                     2
+
+  Uncovered   2 x 100 =   200             Uncovered   1 x 100 =   100
+  Deadheads   0 x  30 =     0             Deadheads   1 x  30 =    30
+  Breaches    1 x  70 =    70             Breaches    0 x  70 =     0
+  Penalty                 270             Penalty                 130
+
+  bo wins, with 130 penalty points to 270.
+  """
+
+expect board([[1, 3]], []).ends_with("ann wins, with 400 penalty points to 600.")
+expect board([[1, 3]], [[4, 5]]).ends_with("It's a draw, with 400 penalty points each.")
