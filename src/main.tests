@@ -1,6 +1,6 @@
 // These tests run the real main on a simulated network and clock.
 import tasks
-import server/scenarios { checkpoint, send_sigterm, write_bytes }
+import server/scenarios { checkpoint, close, send_sigterm, wait, write_bytes }
 import ./plan { Plan }
 import ./screens
 import ./timetable { flight_day }
@@ -83,7 +83,7 @@ test "one client can't take both seats, and two planners can't share a name" wit
   with_server(() => {
     _ = join("ann")
     expect send("ann", "join bo\n") == "error: you already have a seat\n"
-    expect join("ANN") == "error: your rival has that name\n"
+    expect join("ANN") == "error: that name is taken. If it's yours, type resume KEY\n"
   })
 }
 
@@ -168,5 +168,65 @@ test "a planner who has seen the reveal can't come back and plan that day again"
     _ = send("bo", "commit\nquit\n")
     expect join("bo2").contains("Day 2 has")
     expect receive("ann").contains("* bo2 has joined\nDay 2 has")
+  })
+}
+
+// Returns the line that the greeting says to come back with.
+fn resume_line(greeting: Str) -> Text {
+  "{greeting.lines()[0].cut_text("come back with: ").1 else panic("no key")}\n"
+}
+
+test "a planner who loses the connection gets the plan back, and nobody else does" with scenarios {
+  with_server(() => {
+    resume = resume_line(join("ann"))
+    _ = join("bo")
+    _ = send("ann", "add A 1 3 9\n")
+    close("ann")
+    expect receive("bo") == "* ann is away, and has 10 minutes to come back\n"
+
+    expect join("cy") == "error: both seats are taken\n"
+    expect send_last("cy", "resume {"0".repeat(32)}\nplan\n") == "error: no seat has that key\n"
+
+    connect("ann")
+    expect send("ann", resume).starts_with("Welcome back, ann.\nDay 1 has")
+    expect send("ann", "plan\n").starts_with("Pairing A is accepted.")
+    expect receive("bo") == "* ann is back\n"
+  })
+}
+
+test "a key moves the seat away from a connection that's still open" with scenarios {
+  with_server(() => {
+    resume = resume_line(join("ann"))
+    connect("laptop")
+    _ = send("laptop", resume)
+    expect send_last("ann", "") == "* your seat has moved to another connection\n"
+    expect send("laptop", "plan\n") == "You have no pairings.\n"
+  })
+}
+
+test "after ten minutes away, a seat goes to a newcomer without its plan" with scenarios {
+  with_server(() => {
+    resume = resume_line(join("ann"))
+    _ = join("bo")
+    _ = send("ann", "add A 1 3 9\ncommit\n")
+    close("ann")
+    wait(590s)
+    expect join("cy") == "error: both seats are taken\n"
+    wait(10s)
+    expect send("cy", "join cy\n").contains("Your rival is bo. Type legs to start.")
+    expect send("cy", "plan\n") == "You have no pairings.\n"
+
+    connect("ann")
+    expect send_last("ann", resume) == "error: no seat has that key\n"
+  })
+}
+
+test "a crowd of silent clients pushes out its oldest, and never a planner" with scenarios {
+  with_server(() => {
+    seat_both()
+    for i in 0..=32 { connect("visitor{i}") }
+    expect send_last("visitor0", "") == "* too many clients are waiting\n"
+    expect send("visitor1", "plan\n").starts_with("error: you need a seat")
+    expect send("ann", "plan\n") == "You have no pairings.\n"
   })
 }

@@ -1,22 +1,39 @@
 // The room where the duel is played. It seats two planners and answers each client's lines, and
 // knows nothing of sockets.
+import codec
+import sha256
 import ./command { Move, Name }
 import ./duel { Duel, Seat }
 import ./play
 import ./scoreboard
 import ./timetable { DayNumber, day_count }
 
+const seat_hold_minutes = 10
+const max_visitors = 32
+
 pub type ClientId = distinct Int
 
 // Something for the server to do. A text has no final newline.
 pub type Output = say(ClientId, Text) | hang_up(ClientId)
 
-type Planner { name: Name, client: ClientId }
+type Presence = connected(ClientId) | away(since: MonotonicTime)
+
+// The key is all that a new connection needs to take over the seat and read its plan.
+type Planner { name: Name, key: Text, presence: Presence }
+
+fn Planner.client(self) -> ClientId? {
+  if @presence is :connected(client) { client } else { none }
+}
+
+fn Planner.is_overdue(self, now: MonotonicTime) -> Bool {
+  @presence is :away(since) and now - since >= 1m * seat_hold_minutes
+}
 
 pub type Room {
   day_number: DayNumber,
   duel: Duel,
   planners: [Planner?; 2] = [none, none],
+  visitors: List<ClientId> = [],  // the clients with no seat, oldest first
   outputs: Deque<Output> = Deque(),
 }
 
@@ -28,10 +45,23 @@ pub fn Room.next_output(edit self) -> Output? { @outputs.pop_front() }
 
 pub fn Room.connect(edit self, client: ClientId) {
   @say(client, "Welcome to Pairing Duel. Type join NAME to play.")
+
+  // Otherwise silent clients could use up the connections, and keep a planner from coming back.
+  @visitors.push(client)
+  if @visitors.size > max_visitors {
+    oldest = @visitors.remove(0)
+    @dismiss(oldest, "* too many clients are waiting")
+  }
 }
 
 pub fn Room.disconnect(edit self, client: ClientId) {
-  if @seat_of(client) is some(seat) { @vacate(seat) }
+  @visitors.retain(visitor => visitor != client)
+  seat = @seat_of(client) else return
+  @planner(seat).presence = :away(Clock.monotonic())
+  @tell(
+    seat.rival(),
+    "* {@planner(seat).name} is away, and has {seat_hold_minutes} minutes to come back",
+  )
 }
 
 pub fn Room.receive(edit self, client: ClientId, line: Str) {
@@ -44,38 +74,68 @@ pub fn Room.receive(edit self, client: ClientId, line: Str) {
 
   match (parsed else return, @seat_of(client)) {
     (:join(name), none) => @join(client, name)
-    (:join(_), some(_)) => @say(client, "error: you already have a seat")
+    (:resume(key), none) => @resume(client, key)
+    (:join(_) | :resume(_), some(_)) => @say(client, "error: you already have a seat")
     (:play(move), some(seat)) => @play(seat, move)
     (:play(_), none) => @say(client, "error: you need a seat first. Type join NAME")
-    (:quit, _) => @dismiss(client, "Goodbye.")
+    (:quit, seat) => {
+      if seat is some(taken) { @vacate(taken) }
+      @dismiss(client, "Goodbye.")
+    }
   }
 }
 
 // Seats
 
-fn Room.planner(self, seat: Seat) -> edit Planner? { @planners[Int(seat)] }
+fn Room.occupant(self, seat: Seat) -> read Planner? { @planners[Int(seat)] }
 
-fn Room.name(self, seat: Seat) -> Name {
-  @planner(seat)?.name else panic("a seat that has just played, or was revealed, is taken")
+fn Room.planner(self, seat: Seat) -> edit Planner {
+  @planners[Int(seat)] else panic("the caller knows that the seat is taken")
+}
+
+fn Room.seat_where(self, test: fn(Planner) -> Bool) -> Seat? {
+  Seat.all.first_where(seat => @occupant(seat) is some(planner) and test(planner))
 }
 
 fn Room.seat_of(self, client: ClientId) -> Seat? {
-  Seat.all.first_where(seat => @planner(seat)?.client == client)
+  @seat_where(planner => planner.client() == client)
 }
 
 fn Room.join(edit self, client: ClientId, name: Name) {
-  seat = Seat.all.first_where(each => @planner(each) is none)
-    else return @say(client, "error: both seats are taken")
-  rival_name = @planner(seat.rival())?.name
-  if rival_name is some(taken) and taken.equals_no_case_ascii(name) {
-    return @say(client, "error: your rival has that name")
+  // A seat's hold only matters once somebody wants to sit down, so it needs no timer.
+  now = Clock.monotonic()
+  while @seat_where(planner => planner.is_overdue(now)) is some(overdue) { @vacate(overdue) }
+
+  if @seat_where(planner => planner.name.equals_no_case_ascii(name)) is not none {
+    return @say(client, "error: that name is taken. If it's yours, type resume KEY")
   }
 
-  @planners[Int(seat)] = Planner { name, client }
+  seat = Seat.all.first_where(each => @occupant(each) is none)
+    else return @say(client, "error: both seats are taken")
+  key = codec.hex(Random.bytes(16))
+  @planners[Int(seat)] = Planner { name, key, presence: :connected(client) }
+  @visitors.retain(visitor => visitor != client)
+  @tell(seat, "Hello, {name}. If you lose your connection, come back with: resume {key}")
   @tell(seat.rival(), "* {name} has joined")
 
   // A newcomer has no part in a duel that's over.
   if @duel.is_revealed() { @start_next_day() } else { @tell(seat, @situation(seat)) }
+}
+
+fn Room.resume(edit self, client: ClientId, key: Str) {
+  seat = @seat_where(planner => sha256.constant_time_eq(planner.key, key))
+    else return @dismiss(client, "error: no seat has that key")
+
+  // The old connection may be dead without the server having noticed.
+  if @planner(seat).client() is some(previous) {
+    @dismiss(previous, "* your seat has moved to another connection")
+  }
+
+  @planner(seat).presence = :connected(client)
+  @visitors.retain(visitor => visitor != client)
+  name = @planner(seat).name
+  @tell(seat, "Welcome back, {name}.\n{@situation(seat)}")
+  @tell(seat.rival(), "* {name} is back")
 }
 
 fn Room.vacate(edit self, seat: Seat) {
@@ -91,14 +151,14 @@ fn Room.play(edit self, seat: Seat, move: Move) {
   @tell(seat, play.respond(edit @duel, seat, move))
   if had_committed or not @duel.has_committed(seat) { return }
 
-  @tell(seat.rival(), "* {@name(seat)} has committed")
+  @tell(seat.rival(), "* {@planner(seat).name} has committed")
   for each in Seat.all { @show_result(each) }
 }
 
 // Sends the planner both plans and their scores, if the duel is revealed.
 fn Room.show_result(edit self, seat: Seat) {
   :revealed(mine, theirs) = @duel.view(seat) else return
-  @tell(seat, scoreboard.render(@name(seat), mine, @name(seat.rival()), theirs))
+  @tell(seat, scoreboard.render(@planner(seat).name, mine, @planner(seat.rival()).name, theirs))
 }
 
 fn Room.start_next_day(edit self) {
@@ -108,14 +168,18 @@ fn Room.start_next_day(edit self) {
 }
 
 fn Room.situation(self, seat: Seat) -> Text {
-  rival = match @planner(seat.rival()) {
-    none => "You have no rival yet, but you can start planning."
+  if @duel.is_revealed() { return "Day {@day_number} is over." }
+
+  rival = match @occupant(seat.rival()) {
+    none => "You have no rival yet."
     some(planner) if @duel.has_committed(seat.rival()) =>
       "Your rival, {planner.name}, has committed."
+    some(planner) if planner.client() is none => "Your rival, {planner.name}, is away."
     some(planner) => "Your rival is {planner.name}."
   }
 
-  "Day {@day_number} has {@duel.day.legs.size()} legs. {rival} Type legs to see them."
+  next = if @duel.has_committed(seat) { "You have committed." } else { "Type legs to start." }
+  "Day {@day_number} has {@duel.day.legs.size()} legs. {rival} {next}"
 }
 
 // Output
@@ -123,7 +187,7 @@ fn Room.situation(self, seat: Seat) -> Text {
 fn Room.say(edit self, client: ClientId, text: Str) { @outputs.push_back(:say(client, text)) }
 
 fn Room.tell(edit self, seat: Seat, text: Str) {
-  if @planner(seat)?.client is some(client) { @say(client, text) }
+  if @occupant(seat)?.client() is some(client) { @say(client, text) }
 }
 
 fn Room.dismiss(edit self, client: ClientId, last_words: Str) {
