@@ -4,7 +4,7 @@ import ./plan { Change, Letter, Pick }
 // The rival sees a name, so it can't hold anything that might pass for a message.
 pub type Name = Text where 1 <= it.size <= 16 and it.bytes.all(c => c.is_letter() or c.is_digit())
 
-pub type Command = join(Name) | resume(key: Text) | quit | play(Move)
+pub type Command = join(Name) | resume(key: Text) | result | again | quit | play(Move)
 
 // A command that needs a seat.
 pub type Move = show_legs | show_plan | change(Letter, Change) | commit
@@ -20,20 +20,22 @@ pub fn parse(line: Str) -> Command? fails ParseError {
 }
 
 table usage(verb: Str) -> Str? {
-  "join"                                 => "join NAME, with up to 16 letters and digits"
-  "resume"                               => "resume KEY, with the key that you got when you joined"
-  "add"                                  => "add PAIRING LEG..., as in: add A 1 d4 9"
-  "remove"                               => "remove PAIRING LEG..., as in: remove A 4"
-  "move"                                 => "move PAIRING LEG POSITION, as in: move A 9 1"
-  "clear"                                => "clear PAIRING, as in: clear A"
-  "legs" or "plan" or "commit" or "quit" => "that command takes nothing after it"
-  else                                   => none
+  "join"   => "join NAME, with up to 16 letters and digits"
+  "resume" => "resume KEY, with the key that you got when you joined"
+  "add"    => "add PAIRING LEG..., as in: add A 1 d4 9"
+  "remove" => "remove PAIRING LEG..., as in: remove A 4"
+  "move"   => "move PAIRING LEG POSITION, as in: move A 9 1"
+  "clear"  => "clear PAIRING, as in: clear A"
+  "legs" or "plan" or "commit" or "result" or "again" or "quit" => "that command takes nothing after it"
+  else     => none
 }
 
 fn parse_arguments(verb: Str, arguments: [Str]) -> Command? {
   match (verb, arguments) {
     ("join", [name]) => :join(try Name.of(name))
     ("resume", [key]) => :resume(key.lower_ascii())
+    ("result", []) => :result
+    ("again", []) => :again
     ("quit", []) => :quit
     ("legs", []) => :play(:show_legs)
     ("plan", []) => :play(:show_plan)

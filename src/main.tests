@@ -230,3 +230,36 @@ test "a crowd of silent clients pushes out its oldest, and never a planner" with
     expect send("ann", "plan\n") == "You have no pairings.\n"
   })
 }
+
+test "the next day starts when both have asked for it, with empty plans" with scenarios {
+  with_server(() => {
+    seat_both()
+    expect send("ann", "again\n") == "error: this day isn't over yet\n"
+    expect send("ann", "result\n") == "error: you haven't finished a duel yet\n"
+    _ = send("ann", "add A 1 3 9\n")
+    for next_day in [2, 3] {
+      for name in ["ann", "bo"] { _ = send(name, "commit\n") }
+      expect send("ann", "again\n").ends_with("The next day starts when bo types again.\n")
+      expect send("bo", "again\n").starts_with("* ann wants to play again\nDay {next_day} has")
+      expect receive("ann").starts_with("Day {next_day} has")
+      expect send("ann", "plan\n") == "You have no pairings.\n"
+      expect send("ann", "legs\n") == send("bo", "legs\n")
+    }
+  })
+}
+
+test "a planner who was away at the reveal can still read the result" with scenarios {
+  with_server(() => {
+    resume = resume_line(join("ann"))
+    _ = join("bo")
+    _ = send("ann", "add A 1 3 9\ncommit\n")
+    close("ann")
+    _ = send("bo", "commit\nquit\n")
+    _ = join("cy")
+    expect send("cy", "result\n") == "error: you haven't finished a duel yet\n"
+
+    connect("ann")
+    expect send("ann", resume).contains("Day 2 has")
+    expect send("ann", "result\n").ends_with("ann wins, with 2000 penalty points to 2300.\n")
+  })
+}

@@ -18,8 +18,13 @@ pub type Output = say(ClientId, Text) | hang_up(ClientId)
 
 type Presence = connected(ClientId) | away(since: MonotonicTime)
 
-// The key is all that a new connection needs to take over the seat and read its plan.
-type Planner { name: Name, key: Text, presence: Presence }
+type Planner {
+  name: Name,
+  key: Text,  // all that a new connection needs to take over the seat and read its plan
+  presence: Presence,
+  last_result: Text? = none,  // This outlasts its day, for a planner who was away at the reveal.
+  wants_next_day: Bool = false,
+}
 
 fn Planner.client(self) -> ClientId? {
   if @presence is :connected(client) { client } else { none }
@@ -77,7 +82,10 @@ pub fn Room.receive(edit self, client: ClientId, line: Str) {
     (:resume(key), none) => @resume(client, key)
     (:join(_) | :resume(_), some(_)) => @say(client, "error: you already have a seat")
     (:play(move), some(seat)) => @play(seat, move)
-    (:play(_), none) => @say(client, "error: you need a seat first. Type join NAME")
+    (:result, some(seat)) => @show_result(seat)
+    (:again, some(seat)) => @ask_for_next_day(seat)
+    (:play(_) | :result | :again, none) =>
+      @say(client, "error: you need a seat first. Type join NAME")
     (:quit, seat) => {
       if seat is some(taken) { @vacate(taken) }
       @dismiss(client, "Goodbye.")
@@ -152,23 +160,47 @@ fn Room.play(edit self, seat: Seat, move: Move) {
   if had_committed or not @duel.has_committed(seat) { return }
 
   @tell(seat.rival(), "* {@planner(seat).name} has committed")
-  for each in Seat.all { @show_result(each) }
+  for each in Seat.all { @announce_result(each) }
 }
 
 // Sends the planner both plans and their scores, if the duel is revealed.
-fn Room.show_result(edit self, seat: Seat) {
+fn Room.announce_result(edit self, seat: Seat) {
   :revealed(mine, theirs) = @duel.view(seat) else return
-  @tell(seat, scoreboard.render(@planner(seat).name, mine, @planner(seat.rival()).name, theirs))
+  board = scoreboard.render(@planner(seat).name, mine, @planner(seat.rival()).name, theirs)
+  @tell(seat, "{board}\nType again to play the next day.")
+  @planner(seat).last_result = board
+}
+
+fn Room.show_result(edit self, seat: Seat) {
+  @tell(seat, @planner(seat).last_result else "error: you haven't finished a duel yet")
+}
+
+fn Room.ask_for_next_day(edit self, seat: Seat) {
+  if not @duel.is_revealed() { return @tell(seat, "error: this day isn't over yet") }
+
+  had_asked = replace(edit @planner(seat).wants_next_day, true)
+  if @occupant(seat.rival()) is some(rival) and not rival.wants_next_day {
+    @tell(seat, "The next day starts when {rival.name} types again.")
+    if not had_asked {
+      @tell(seat.rival(), "* {@planner(seat).name} wants to play again")
+    }
+  } else {
+    @start_next_day()
+  }
 }
 
 fn Room.start_next_day(edit self) {
   @day_number = @day_number % day_count + 1
   @duel = Duel.new(timetable.flight_day(@day_number))
-  for seat in Seat.all { @tell(seat, @situation(seat)) }
+  for seat in Seat.all {
+    if @occupant(seat) is none { continue }
+    @planner(seat).wants_next_day = false
+    @tell(seat, @situation(seat))
+  }
 }
 
 fn Room.situation(self, seat: Seat) -> Text {
-  if @duel.is_revealed() { return "Day {@day_number} is over." }
+  if @duel.is_revealed() { return "Day {@day_number} is over. Type result or again." }
 
   rival = match @occupant(seat.rival()) {
     none => "You have no rival yet."
