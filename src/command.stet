@@ -4,7 +4,15 @@ import ./plan { Change, Letter, Pick }
 // The rival sees a name, so it can't hold anything that might pass for a message.
 pub type Name = Text where 1 <= it.size <= 16 and it.bytes.all(c => c.is_letter() or c.is_digit())
 
-pub type Command = join(Name) | resume(key: Text) | result | again | quit | play(Move)
+pub type Command =
+  | help
+  | rules
+  | join(Name)
+  | resume(key: Text)
+  | result
+  | again
+  | quit
+  | play(Move)
 
 // A command that needs a seat.
 pub type Move = show_legs | show_plan | change(Letter, Change) | commit
@@ -26,12 +34,14 @@ table usage(verb: Str) -> Str? {
   "remove" => "remove PAIRING LEG..., as in: remove A 4"
   "move"   => "move PAIRING LEG POSITION, as in: move A 9 1"
   "clear"  => "clear PAIRING, as in: clear A"
-  "legs" or "plan" or "commit" or "result" or "again" or "quit" => "that command takes nothing after it"
+  "help" or "rules" or "legs" or "plan" or "commit" or "result" or "again" or "quit" => "that command takes nothing after it"
   else     => none
 }
 
 fn parse_arguments(verb: Str, arguments: [Str]) -> Command? {
   match (verb, arguments) {
+    ("help", []) => :help
+    ("rules", []) => :rules
     ("join", [name]) => :join(try Name.of(name))
     ("resume", [key]) => :resume(key.lower_ascii())
     ("result", []) => :result

@@ -263,3 +263,11 @@ test "a planner who was away at the reveal can still read the result" with scena
     expect send("ann", "result\n").ends_with("ann wins, with 2000 penalty points to 2300.\n")
   })
 }
+
+test "help and rules need no seat" with scenarios {
+  with_server(() => {
+    connect("ann")
+    expect send("ann", "help\n").starts_with("join NAME")
+    expect send("ann", "rules\n").contains("9h00 on duty, 6h00 flying, 4 legs flown")
+  })
+}

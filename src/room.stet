@@ -4,6 +4,7 @@ import codec
 import sha256
 import ./command { Move, Name }
 import ./duel { Duel, Seat }
+import ./help
 import ./play
 import ./scoreboard
 import ./timetable { DayNumber, day_count }
@@ -49,7 +50,7 @@ pub fn Room.new(day_number: DayNumber) -> Room {
 pub fn Room.next_output(edit self) -> Output? { @outputs.pop_front() }
 
 pub fn Room.connect(edit self, client: ClientId) {
-  @say(client, "Welcome to Pairing Duel. Type join NAME to play.")
+  @say(client, "Welcome to Pairing Duel. Type join NAME to play, or help.")
 
   // Otherwise silent clients could use up the connections, and keep a planner from coming back.
   @visitors.push(client)
@@ -72,12 +73,14 @@ pub fn Room.disconnect(edit self, client: ClientId) {
 pub fn Room.receive(edit self, client: ClientId, line: Str) {
   parsed = command.parse(line) catch e {
     return match e {
-      :unknown_command => @say(client, "error: unknown command")
+      :unknown_command => @say(client, "error: unknown command. Type help for a list")
       :usage(form) => @say(client, "error: {form}")
     }
   }
 
   match (parsed else return, @seat_of(client)) {
+    (:help, _) => @say(client, help.commands)
+    (:rules, _) => @say(client, help.rules())
     (:join(name), none) => @join(client, name)
     (:resume(key), none) => @resume(client, key)
     (:join(_) | :resume(_), some(_)) => @say(client, "error: you already have a seat")

@@ -27,7 +27,7 @@ pub fn step_lines(pairing: Pairing, day: Day) -> List<Text> {
   )
 }
 
-fn bases() -> Text {
+pub fn bases() -> Text {
   Airport.all.filter(airport => airport.is_base).map(airport => airport.code).join(" and ")
 }
 
@@ -91,7 +91,7 @@ fn numbered_leg(pairing: Pairing, day: Day, at: Int) -> (Int, Leg) {
   (day.number_of(step.leg), day.legs.at(step.leg))
 }
 
-fn describe(rule: DutyRule, amount: Int) -> Text {
+pub fn describe(rule: DutyRule, amount: Int) -> Text {
   match rule {
     :minutes_on_duty => "{hours(amount)} on duty"
     :minutes_flying => "{hours(amount)} flying"
