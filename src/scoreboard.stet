@@ -30,7 +30,7 @@ fn pairing_lines(plan: Plan) -> List<Text> {
     if pairing.steps.is_empty() { continue }
     lines.push("Pairing {screens.letter_name(letter)}")
     lines.append(screens.step_lines(pairing, plan.day))
-    lines.append(screens.breach_lines(duty_of(pairing, plan.day)))
+    lines.append(screens.penalty_lines(plan, letter))
   }
 
   if lines.is_empty() { ["No pairings"] } else { lines }

@@ -3,7 +3,7 @@ import ./day { Airport, Day, Leg }
 import ./duty { Duty, DutyRule, duty_of }
 import ./pairing { Fault, Pairing, Step, min_turn_minutes }
 import ./plan { ChangeError, Letter, Plan, letter_count }
-import ./score { uncovered_legs }
+import ./score { crews_flying, uncovered_legs }
 
 pub fn letter_name(letter: Letter) -> Text { "{Char(u8('A' + letter))}" }
 
@@ -60,7 +60,7 @@ pub fn pairing_report(plan: Plan, letter: Letter) -> Text {
   lines.append(step_lines(pairing, plan.day))
   lines.push("      {DutyRule.all.map(rule => describe(rule, duty.amount(rule))).join(", ")}")
   for fault in faults { lines.push("   !  {fault_text(fault, pairing, plan.day)}") }
-  lines.append(breach_lines(duty))
+  lines.append(penalty_lines(plan, letter))
   lines.join("\n")
 }
 
@@ -99,8 +99,24 @@ pub fn describe(rule: DutyRule, amount: Int) -> Text {
   }
 }
 
-pub fn breach_lines(duty: Duty) -> List<Text> {
-  duty.breaches().map(rule => "   !  breach: over {describe(rule, rule.limit)}")
+// Points out the costs that a pairing's list of legs doesn't show.
+pub fn penalty_lines(plan: Plan, letter: Letter) -> List<Text> {
+  pairing = plan.pairings[letter]
+  var lines = List<Text>()
+  for step in pairing.steps {
+    crews = crews_flying(plan, step.leg)
+    if step.role is :flying and crews > 1 {
+      lines.push(
+        "   !  {crews} crews on leg {plan.day.number_of(step.leg)}, so {crews - 1} must ride"
+      )
+    }
+  }
+
+  for rule in duty_of(pairing, plan.day).breaches() {
+    lines.push("   !  breach: over {describe(rule, rule.limit)}")
+  }
+
+  lines
 }
 
 // Shows every pairing that's in use, and what's left to cover.
