@@ -1,0 +1,72 @@
+// Compares acceptance and scoring with a plain model, which calls none of the game's rules.
+import random { Rng }
+import ./day { Leg }
+import ./samples { plan_of }
+import ./score
+import ./timetable { DayNumber, flight_day }
+
+// A pairing is a list of leg numbers, and a negative one is a deadhead.
+fn leg_of(legs: [Leg], number: Int) -> Leg { legs[number.abs() - 1] }
+
+fn is_accepted(legs: [Leg], pairing: [Int]) -> Bool {
+  home = leg_of(legs, pairing[0]).from
+  var place = home, ready = 0
+  for number in pairing {
+    leg = leg_of(legs, number)
+    if leg.from != place or leg.departs < ready { return false }
+    place = leg.to
+    ready = leg.arrives + 30
+  }
+
+  place == home and home is :ord | :atl
+}
+
+fn penalty(legs: [Leg], pairings: [List<Int>]) -> Int {
+  var covered = Set<Int>(), points = 0
+  for pairing in pairings {
+    var minutes_flying = 0, legs_flown = 0
+    for number in pairing {
+      if number < 0 or not covered.add(number) { points += 30 }
+      if number > 0 {
+        minutes_flying += leg_of(legs, number).arrives - leg_of(legs, number).departs
+        legs_flown += 1
+      }
+    }
+
+    duty = leg_of(legs, pairing[pairing.size - 1]).arrives - leg_of(legs, pairing[0]).departs
+    points += 70 * (Int(duty > 540) + Int(minutes_flying > 360) + Int(legs_flown > 4))
+  }
+
+  points + 100 * (legs.size - covered.size)
+}
+
+// Follows legs from airport to airport, with no regard for the turn time or the bases.
+fn wander(edit rng: Rng, legs: [Leg]) -> List<Int> {
+  var pairing = List<Int>(), choices = List.filled_by(legs.size, at => at + 1)
+  while rng.choice(choices) is some(number) {
+    pairing.push(if rng.below(6) == 0 { -number } else { number })
+    if rng.below(10) == 0 { break }
+    last = leg_of(legs, number)
+    choices = List
+      .filled_by(legs.size, at => at + 1)
+      .filter(
+        next => leg_of(legs, next).from == last.to and leg_of(legs, next).departs >= last.arrives
+      )
+  }
+
+  pairing
+}
+
+test "acceptance and scores agree with the model" (day_number: DayNumber, seed: u32) {
+  day = flight_day(day_number)
+  legs = day.legs.values
+  var rng = random.new(seed), accepted = List<List<Int>>()
+  for _ in 0..60 {
+    pairing = wander(edit rng, legs)
+    expect (plan_of(day, [pairing]).first_draft() is none) == is_accepted(legs, pairing)
+    if is_accepted(legs, pairing) and accepted.size < 26 {
+      accepted.push(pairing)
+      expect score.score(plan_of(day, accepted)).points() == penalty(legs, accepted)
+    }
+  }
+}

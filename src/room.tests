@@ -1,0 +1,70 @@
+import tasks
+
+// With so few clients, legs and letters, random lines often meet.
+type Client = Int where 0 <= it <= 2
+
+table Line  | text: Str {
+  legs      | "legs"
+  plan      | "plan"
+  add_trip  | "add A 1 3 9"
+  add_other | "add B 2 7 d13"
+  remove    | "remove A 3"
+  move      | "move B 2 3"
+  clear     | "clear A"
+  commit    | "commit"
+  result    | "result"
+  again     | "again"
+  quit      | "quit"
+}
+
+type Action = send(Line) | join | resume(Seat) | drop | commit_both | wait_long
+
+// Carries out the room's outputs as the server would, and returns what each client is sent.
+fn Room.drain(edit self) -> List<(ClientId, Text)> {
+  var sent = List<(ClientId, Text)>()
+  while @next_output() is some(output) {
+    match output {
+      :say(client, text) => sent.push((client, text))
+      :hang_up(client) => @disconnect(client)
+    }
+  }
+
+  sent
+}
+
+test "whatever clients do, legs go only to whoever asked, until the reveal" (
+  actions: List<(Client, Action)>,
+) {
+  var room = Room.new(1)
+  for client in 0..2 { room.receive(ClientId(client), "join planner{client}") }
+  _ = room.drain()
+
+  for (number, action) in actions {
+    client = ClientId(number)
+    was_revealed = room.duel.is_revealed()
+    match action {
+      :send(line) => room.receive(client, line.text)
+      :join => room.receive(client, "join planner{number}")
+      :resume(seat) => room.receive(client, "resume {room.occupant(seat)?.key else "none"}")
+      :drop => room.disconnect(client)
+      :commit_both => for each in 0..=2 { room.receive(ClientId(each), "commit") }
+      :wait_long => _ = tasks.sleep(11m)
+    }
+
+    is_reveal = room.duel.is_revealed() and not was_revealed
+    for (receiver, text) in room.drain() {
+      // Only a line about a leg has a dash.
+      if not text.contains(" - ") { continue }
+      expect room.seat_of(receiver) is not none
+      expect receiver == client or is_reveal
+    }
+
+    expect Seat.all.count(seat => room.occupant(seat)?.client() == client) <= 1
+  }
+}
+
+test "the day after the last is the first" {
+  var room = Room.new(day_count)
+  room.start_next_day()
+  expect room.day_number == 1
+}
