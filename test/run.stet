@@ -1,0 +1,67 @@
+// Plays a duel on the built server, with the largest plans and among badly behaved clients.
+// PROGRAM is the server's path, and PORT is a free port.
+import exec
+import net
+import settings
+import streams { LineReader }
+import tasks
+
+type Client { socket: net.Conn, lines: LineReader = LineReader.new_fail_fast(1024) }
+
+// Sends commands, and reads replies up to the first line that has `expected` in it.
+fn Client.ask(edit self, commands: Str, expected: Str) {
+  @socket.add(commands)
+  while tasks.limit_waits(20s, () => @socket.next_line(edit @lines)) {
+    if @lines.line().contains(expected) { return }
+  }
+
+  panic("the connection ended before the expected reply")
+}
+
+fn for_every_pairing(verb: Str, legs: Str) -> Text {
+  "ABCDEFGHIJKLMNOPQRSTUVWXYZ".char_list().map(letter => "{verb} {letter} {legs}\n").join("")
+}
+
+fn main() {
+  program = Env.get("PROGRAM") else panic("PROGRAM isn't set")
+  port = settings.port("PORT") else panic("PORT isn't set")
+  command = exec.any_program(program, ["--listen", "127.0.0.1:{port}", "--day", "1"])
+  :started(server) = exec.start(command, exec.Start { output: :pipe, error: :inherit })
+    else panic("the server didn't start")
+  if Exec.stream(server, :output)?.next() is none { panic("the server didn't start") }
+
+  // More silent clients than the server has connections don't keep the planners out.
+  var crowd = List<net.Conn>()
+  for _ in 0..200 { crowd.push(net.connect("127.0.0.1", port)) }
+
+  var ann = Client { socket: net.connect("127.0.0.1", port) }
+  var bo = Client { socket: net.connect("127.0.0.1", port) }
+  ann.ask("join ann\n", "Day 1 has 23 legs")
+  bo.ask("join bo\n", "Your rival is ann")
+
+  // The largest plan has every leg in every pairing. Its line is padded to the longest allowed.
+  all_legs = List.filled_by(23, at => "{23 - at}").join(" ").pad_end(1024 - "add A \n".size)
+  ann.ask(for_every_pairing("add", all_legs) + "plan\n", "Uncovered legs: none")
+  ann.ask("commit\n", "error: pairing A is a draft")
+
+  // A client that asks for far more than it reads is dropped, and the duel goes on.
+  var flooder = Client { socket: net.connect("127.0.0.1", port) }
+  flooder.ask("help\n", "quit")
+  flooder.socket.add("help\n".repeat(200_000)) catch _ {}
+  ending = tasks.within(20s, () => {
+    while (flooder.socket.next() catch _ { none }) is not none {}
+  })
+
+  if ending is not :whole(_) { panic("the flooder wasn't dropped") }
+  bo.ask("add A 1 3 9\ncommit\n", "Your plan is committed")
+
+  // 19 legs are uncovered, and 25 extra crews ride each of the other 4.
+  ann.ask(
+    for_every_pairing("clear", "") + for_every_pairing("add", "8 15 21 23"),
+    "Pairing Z is accepted",
+  )
+  ann.ask("commit\n", "bo wins, with 2000 penalty points to 4900.")
+  bo.ask("", "bo wins, with 2000 penalty points to 4900.")
+
+  if exec.stop(server, :term, 10s) is not :exited(0) { panic("the server didn't stop cleanly") }
+}
