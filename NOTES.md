@@ -8,7 +8,10 @@
   can't be committed while it has a draft.
 - **The spec gives no turn time, duty rules, points or source of legs.** I chose them, and the server
   makes up each day's legs.
-- **Can a commit be taken back before the rival's?** I decided that it can't.
+- **Can a commit be taken back before the rival's?** I decided that it can't, short of giving up the
+  seat, which discards the plan.
+- **What if two pairings fly the same leg?** It's allowed, and each extra crew is charged as a
+  deadhead. The leg still counts as flying in each of them, until the planner marks it `d`.
 
 ## Rules that must always hold
 1. Both planners get the same legs.
@@ -17,6 +20,24 @@
    pairings are scored.
 3. I learn nothing about my rival's pairings until we have both committed, and my rival learns nothing
    about mine.
-4. Once I have committed, and so after the reveal, nobody can change my plan.
+4. Once I have committed, nobody can edit my plan, and after the reveal neither plan can change.
 5. Each uncovered leg costs me exactly once, however many pairings I built. Each deadhead and each
    breach of the duty rules costs me too, and nothing else does.
+
+## Other rules
+- A planner can start planning before a rival joins.
+- A planner is told when the rival joins, commits, is away, is back, leaves or wants to play again.
+- Adding a leg that's already in the pairing keeps its place, and switches it between flown and `d`.
+- An edit that names several legs is refused as a whole if any of them is wrong.
+- Equal penalties are a draw.
+- A name has 1 to 16 ASCII letters and digits, and can't be the rival's in any case. Commands and
+  pairing letters can be in either case.
+- A seat is held for 10 minutes after its connection ends. After that, the next `join` by anyone frees
+  it and discards its plan.
+- `resume` closes the seat's old connection, if it's still open. A wrong key closes the new one.
+- The next day starts when every seated planner has typed `again`, or when a newcomer joins after the
+  reveal. Day 1 follows day 9,999.
+- A connection is closed after an hour with no traffic, for a line of over 1 KB, or for a line that
+  looks like an HTTP request. So is one that's over 1 MiB behind in reading, or takes nothing for 30
+  seconds while replies wait.
+- At most 32 clients can be connected without a seat. One more closes the oldest.
