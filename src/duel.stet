@@ -9,6 +9,8 @@ pub table Seat.rival(self) -> Seat {
   :second => :first
 }
 
+claim every seat: Seat { seat.rival() != seat }
+
 // Only this module can open a plan, and `Duel.view` is the only way that one leaves it.
 sealed Hidden
 
@@ -50,7 +52,13 @@ pub type Refusal = already_committed | has_draft(Letter)
 pub fn Duel.apply(edit self, seat: Seat, letter: Letter, change: Change)
     fails Refusal | ChangeError {
   claim identical(@side(seat.rival()), (old self).side(seat.rival()))
-  claim if (old self).has_committed(seat) { fails and identical(self, old self) }
+  claim every other: Letter {
+    other == letter
+      or @side(seat).open().pairings[other] == (old self).side(seat).open().pairings[other]
+  }
+
+  claim if (old self).has_committed(seat) { fails }
+  claim if fails { identical(self, old self) }
 
   edit side = @sides[Int(seat)]
   if side.is_committed { fail Refusal.already_committed }
