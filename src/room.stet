@@ -1,8 +1,7 @@
-// The room where the duel is played. It seats two planners and answers each client's lines, and
-// knows nothing of sockets.
-import codec
+// The room where the duel is played. It seats two planners and answers each client's lines. It
+// knows nothing of sockets, and is given the time and its random keys.
 import sha256
-import ./command { Move, Name }
+import ./command { Command, Move, Name, ParseError }
 import ./duel { Duel, Seat }
 import ./help
 import ./play
@@ -13,6 +12,15 @@ const seat_hold_minutes = 10
 const max_visitors = 32
 
 pub type ClientId = distinct Int
+
+// Something that a client did.
+pub type Event = connect | disconnect | command(Command) | typo(ParseError)
+
+// Returns none for a blank line.
+pub fn Event.of_line(line: Str) -> Event? {
+  parsed = command.parse(line) catch error { return :typo(error) }
+  :command(try parsed)
+}
 
 // Something for the server to do. A text has no final newline.
 pub type Output = say(ClientId, Text) | hang_up(ClientId)
@@ -40,16 +48,33 @@ pub type Room {
   duel: Duel,
   planners: [Planner?; 2] = [none, none],
   visitors: List<ClientId> = [],  // the clients with no seat, oldest first
-  outputs: Deque<Output> = Deque(),
+  outputs: List<Output> = [],     // the answer to the event that's being handled
 }
 
 pub fn Room.new(day_number: DayNumber) -> Room {
   Room { day_number, duel: Duel.new(timetable.flight_day(day_number)) }
 }
 
-pub fn Room.next_output(edit self) -> Output? { @outputs.pop_front() }
+// This is the only way into the room, and its result is all that comes out.
+pub fn Room.handle(
+  edit self,
+  client: ClientId,
+  event: Event,
+  now: MonotonicTime,
+  new_key: fn() -> Text,
+) -> List<Output> uses nothing {
+  match event {
+    :connect => @connect(client)
+    :disconnect => @disconnect(client, now)
+    :command(order) => @obey(client, order, now, new_key)
+    :typo(:unknown_command) => @say(client, "error: unknown command. Type help for a list")
+    :typo(:usage(form)) => @say(client, "error: {form}")
+  }
 
-pub fn Room.connect(edit self, client: ClientId) {
+  replace(edit @outputs, [])
+}
+
+fn Room.connect(edit self, client: ClientId) {
   @say(client, "Welcome to Pairing Duel. Type join NAME to play, or help.")
 
   // Otherwise silent clients could use up the connections, and keep a planner from coming back.
@@ -60,28 +85,27 @@ pub fn Room.connect(edit self, client: ClientId) {
   }
 }
 
-pub fn Room.disconnect(edit self, client: ClientId) {
+fn Room.disconnect(edit self, client: ClientId, now: MonotonicTime) {
   @visitors.retain(visitor => visitor != client)
   seat = @seat_of(client) else return
-  @planner(seat).presence = :away(Clock.monotonic())
+  @planner(seat).presence = :away(now)
   @tell(
     seat.rival(),
     "* {@planner(seat).name} is away, and has {seat_hold_minutes} minutes to come back",
   )
 }
 
-pub fn Room.receive(edit self, client: ClientId, line: Str) {
-  parsed = command.parse(line) catch e {
-    return match e {
-      :unknown_command => @say(client, "error: unknown command. Type help for a list")
-      :usage(form) => @say(client, "error: {form}")
-    }
-  }
-
-  match (parsed else return, @seat_of(client)) {
+fn Room.obey(
+  edit self,
+  client: ClientId,
+  order: Command,
+  now: MonotonicTime,
+  new_key: fn() -> Text,
+) {
+  match (order, @seat_of(client)) {
     (:help, _) => @say(client, help.commands)
     (:rules, _) => @say(client, help.rules())
-    (:join(name), none) => @join(client, name)
+    (:join(name), none) => @join(client, name, now, new_key())
     (:resume(key), none) => @resume(client, key)
     (:join(_) | :resume(_), some(_)) => @say(client, "error: you already have a seat")
     (:play(move), some(seat)) => @play(seat, move)
@@ -112,9 +136,8 @@ fn Room.seat_of(self, client: ClientId) -> Seat? {
   @seat_where(planner => planner.client() == client)
 }
 
-fn Room.join(edit self, client: ClientId, name: Name) {
+fn Room.join(edit self, client: ClientId, name: Name, now: MonotonicTime, key: Str) {
   // A seat's hold only matters once somebody wants to sit down, so it needs no timer.
-  now = Clock.monotonic()
   while @seat_where(planner => planner.is_overdue(now)) is some(overdue) { @vacate(overdue) }
 
   if @seat_where(planner => planner.name.equals_no_case_ascii(name)) is not none {
@@ -123,7 +146,6 @@ fn Room.join(edit self, client: ClientId, name: Name) {
 
   seat = Seat.all.first_where(each => @occupant(each) is none)
     else return @say(client, "error: both seats are taken")
-  key = codec.hex(Random.bytes(16))
   @planners[Int(seat)] = Planner { name, key, presence: :connected(client) }
   @visitors.retain(visitor => visitor != client)
   @tell(seat, "Hello, {name}. If you lose your connection, come back with: resume {key}")
@@ -219,7 +241,7 @@ fn Room.situation(self, seat: Seat) -> Text {
 
 // Output
 
-fn Room.say(edit self, client: ClientId, text: Str) { @outputs.push_back(:say(client, text)) }
+fn Room.say(edit self, client: ClientId, text: Str) { @outputs.push(:say(client, text)) }
 
 fn Room.tell(edit self, seat: Seat, text: Str) {
   if @occupant(seat)?.client() is some(client) { @say(client, text) }
@@ -227,5 +249,5 @@ fn Room.tell(edit self, seat: Seat, text: Str) {
 
 fn Room.dismiss(edit self, client: ClientId, last_words: Str) {
   @say(client, last_words)
-  @outputs.push_back(:hang_up(client))
+  @outputs.push(:hang_up(client))
 }

@@ -1,3 +1,4 @@
+import codec
 import tasks
 
 // With so few clients, legs and letters, random lines often meet.
@@ -19,40 +20,45 @@ table Line  | text: Str {
 
 type Action = send(Line) | join | resume(Seat) | drop | commit_both | wait_long
 
-// Carries out the room's outputs as the server would, and returns what each client is sent.
-fn Room.drain(edit self) -> List<(ClientId, Text)> {
+// Handles an event and carries out its outputs as the server would. Returns what each client is
+// sent.
+fn Room.serve(edit self, client: ClientId, event: Event) -> List<(ClientId, Text)> {
   var sent = List<(ClientId, Text)>()
-  while @next_output() is some(output) {
+  for output in @handle(client, event, Clock.monotonic(), () => codec.hex(Random.bytes(16))) {
     match output {
-      :say(client, text) => sent.push((client, text))
-      :hang_up(client) => @disconnect(client)
+      :say(receiver, text) => sent.push((receiver, text))
+      :hang_up(receiver) => sent.append(@serve(receiver, :disconnect))
     }
   }
 
   sent
 }
 
+fn Room.receive(edit self, client: ClientId, line: Str) -> List<(ClientId, Text)> {
+  @serve(client, Event.of_line(line) else panic("the line is blank"))
+}
+
 test "whatever clients do, legs go only to whoever asked, until the reveal" (
   actions: List<(Client, Action)>,
 ) {
   var room = Room.new(1)
-  for client in 0..2 { room.receive(ClientId(client), "join planner{client}") }
-  _ = room.drain()
+  for client in 0..2 { _ = room.receive(ClientId(client), "join planner{client}") }
 
   for (number, action) in actions {
     client = ClientId(number)
     was_revealed = room.duel.is_revealed()
+    var sent = List<(ClientId, Text)>()
     match action {
-      :send(line) => room.receive(client, line.text)
-      :join => room.receive(client, "join planner{number}")
-      :resume(seat) => room.receive(client, "resume {room.occupant(seat)?.key else "none"}")
-      :drop => room.disconnect(client)
-      :commit_both => for each in 0..=2 { room.receive(ClientId(each), "commit") }
+      :send(line) => sent = room.receive(client, line.text)
+      :join => sent = room.receive(client, "join planner{number}")
+      :resume(seat) => sent = room.receive(client, "resume {room.occupant(seat)?.key else "none"}")
+      :drop => sent = room.serve(client, :disconnect)
+      :commit_both => for each in 0..=2 { sent.append(room.receive(ClientId(each), "commit")) }
       :wait_long => _ = tasks.sleep(11m)
     }
 
     is_reveal = room.duel.is_revealed() and not was_revealed
-    for (receiver, text) in room.drain() {
+    for (receiver, text) in sent {
       // Only a line about a leg has a dash.
       if not text.contains(" - ") { continue }
       expect room.seat_of(receiver) is not none

@@ -1,10 +1,11 @@
 // The event loop. It owns every socket, passes whole lines to the room, and sends what the room
 // says.
+import codec
 import conns { Conns }
 import net
 import streams { LineReader }
 import tasks
-import ./room { ClientId, Room }
+import ./room { ClientId, Event, Output, Room }
 
 const max_line_size = 1024
 const goodbye_timeout = 2s
@@ -21,6 +22,7 @@ type Server {
   connections: Conns<ClientId> = Conns.new(limits),
   // A client has a reader for exactly as long as the room knows it.
   readers: Map<ClientId, LineReader> = Map(),
+  undelivered: Deque<Output> = Deque(),
   accepted_count: Int = 0,
 }
 
@@ -51,7 +53,7 @@ fn Server.accept(edit self, take socket: net.Conn) {
   client = ClientId(@accepted_count)
   if not @connections.add(client, take socket) { return }
   @readers[client] = LineReader.new_fail_fast(max_line_size)
-  @room.connect(client)
+  @tell_room(client, :connect)
 }
 
 fn Server.read(edit self, client: ClientId, take bytes: List<u8>) {
@@ -67,13 +69,18 @@ fn Server.read(edit self, client: ClientId, take bytes: List<u8>) {
 
     // A web page can make a browser post commands to this port.
     if line.contains(" HTTP/") { return @hang_up(client) }
-    @room.receive(client, line)
+    if Event.of_line(line) is some(event) { @tell_room(client, event) }
     @deliver()
   }
 }
 
+fn Server.tell_room(edit self, client: ClientId, event: Event) {
+  outputs = @room.handle(client, event, Clock.monotonic(), () => codec.hex(Random.bytes(16)))
+  for output in take outputs { @undelivered.push_back(output) }
+}
+
 fn Server.deliver(edit self) {
-  while @room.next_output() is some(output) {
+  while @undelivered.pop_front() is some(output) {
     match output {
       :say(client, text) => @send(client, text)
       :hang_up(client) => @hang_up(client)
@@ -92,7 +99,7 @@ fn Server.send(edit self, client: ClientId, text: Str) {
 fn Server.hang_up(edit self, client: ClientId) {
   if @readers.swap_remove(client) is none { return }
   @connections.close(client)
-  @room.disconnect(client)
+  @tell_room(client, :disconnect)
 }
 
 fn Server.say_goodbye(edit self) {
