@@ -29,12 +29,22 @@ pub type Duel { pub readonly day: Day, sides: [Side; 2] }
     if (old self).is_revealed() { identical(self, old self) }
   }
 
-pub fn Duel.new(day: Day) -> Duel { Duel { day, sides: [Side.new(day), Side.new(day)] } }
+pub fn Duel.new(day: Day) -> Duel {
+  claim result.is_blank(:first) and result.is_blank(:second)
+
+  Duel { day, sides: [Side.new(day), Side.new(day)] }
+}
 
 fn Duel.side(self, seat: Seat) -> read Side { @sides[Int(seat)] }
 
 pub fn Duel.has_committed(self, seat: Seat) -> Bool { @side(seat).is_committed }
 pub fn Duel.is_revealed(self) -> Bool { @sides[0].is_committed and @sides[1].is_committed }
+
+// Whether nothing has been planned or committed at this seat.
+pub spec fn Duel.is_blank(self, seat: Seat) -> Bool {
+  not @has_committed(seat)
+    and every pairing in @side(seat).open().pairings { pairing.steps.is_empty() }
+}
 
 // All that one planner may know of the plans.
 pub type View = hidden(mine: Plan) | revealed(mine: Plan, theirs: Plan)
@@ -81,10 +91,7 @@ pub fn Duel.commit(edit self, seat: Seat) fails Refusal {
 // A revealed duel is final, and keeps both.
 pub fn Duel.vacate(edit self, seat: Seat) {
   claim identical(@side(seat.rival()), (old self).side(seat.rival()))
-  claim if not (old self).is_revealed() {
-    not @has_committed(seat)
-      and every pairing in @side(seat).open().pairings { pairing.steps.is_empty() }
-  }
+  claim if not (old self).is_revealed() { @is_blank(seat) }
 
   if not @is_revealed() { @sides[Int(seat)] = Side.new(@day) }
 }

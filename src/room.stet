@@ -50,6 +50,9 @@ pub type Room {
   visitors: List<ClientId> = [],  // the clients with no seat, oldest first
   outputs: List<Output> = [],     // the answer to the event that's being handled
 }
+  // Until the reveal, an open seat has no plan for a newcomer to read, and hasn't committed.
+  claim @duel.is_revealed() or @planners[0] is not none or @duel.is_blank(:first)
+  claim @duel.is_revealed() or @planners[1] is not none or @duel.is_blank(:second)
 
 pub fn Room.new(day_number: DayNumber) -> Room {
   Room { day_number, duel: Duel.new(timetable.flight_day(day_number)) }
@@ -125,7 +128,9 @@ fn Room.obey(
 fn Room.occupant(self, seat: Seat) -> read Planner? { @planners[Int(seat)] }
 
 fn Room.planner(self, seat: Seat) -> edit Planner {
-  @planners[Int(seat)] else panic("the caller knows that the seat is taken")
+  require @occupant(seat) is not none
+
+  @planners[Int(seat)] else never
 }
 
 fn Room.seat_where(self, test: fn(Planner) -> Bool) -> Seat? {
@@ -138,7 +143,9 @@ fn Room.seat_of(self, client: ClientId) -> Seat? {
 
 fn Room.join(edit self, client: ClientId, name: Name, now: MonotonicTime, key: Str) {
   // A seat's hold only matters once somebody wants to sit down, so it needs no timer.
-  while @seat_where(planner => planner.is_overdue(now)) is some(overdue) { @vacate(overdue) }
+  for each in Seat.all {
+    if @occupant(each) is some(planner) and planner.is_overdue(now) { @vacate(each) }
+  }
 
   if @seat_where(planner => planner.name.equals_no_case_ascii(name)) is not none {
     return @say(client, "error: that name is taken. If it's yours, type resume KEY")
@@ -180,6 +187,8 @@ fn Room.vacate(edit self, seat: Seat) {
 // Playing
 
 fn Room.play(edit self, seat: Seat, move: Move) {
+  require @occupant(seat) is not none
+
   had_committed = @duel.has_committed(seat)
   @tell(seat, play.respond(edit @duel, seat, move))
   if had_committed or not @duel.has_committed(seat) { return }
@@ -190,6 +199,8 @@ fn Room.play(edit self, seat: Seat, move: Move) {
 
 // Sends the planner both plans and their scores, if the duel is revealed.
 fn Room.announce_result(edit self, seat: Seat) {
+  proved require not @duel.is_revealed() or (@planners[0] is not none and @planners[1] is not none)
+
   :revealed(mine, theirs) = @duel.view(seat) else return
   board = scoreboard.render(@planner(seat).name, mine, @planner(seat.rival()).name, theirs)
   @tell(seat, "{board}\nType again to play the next day.")
@@ -197,10 +208,14 @@ fn Room.announce_result(edit self, seat: Seat) {
 }
 
 fn Room.show_result(edit self, seat: Seat) {
+  require @occupant(seat) is not none
+
   @tell(seat, @planner(seat).last_result else "error: you haven't finished a duel yet")
 }
 
 fn Room.ask_for_next_day(edit self, seat: Seat) {
+  require @occupant(seat) is not none
+
   if not @duel.is_revealed() { return @tell(seat, "error: this day isn't over yet") }
 
   had_asked = replace(edit @planner(seat).wants_next_day, true)
