@@ -1,6 +1,6 @@
 // The duty rules. A pairing that breaks one is still accepted, but it costs points.
 import ./day { Day }
-import ./pairing { Pairing }
+import ./pairing { Pairing, Step, is_legal }
 
 pub table DutyRule | limit: Int {
   minutes_on_duty  | 9 * 60
@@ -13,6 +13,21 @@ pub data Duty { minutes_on_duty: Int, minutes_flying: Int, legs_flown: Int }
 
 pub fn duty_of(pairing: Pairing, day: Day) -> Duty {
   require pairing.belongs_to(day)
+  claim if is_legal(pairing.steps, day) {
+    result.minutes_on_duty == time_on_duty(pairing.steps, day)
+  }
+
+  claim result.minutes_flying == time_flying(pairing.steps, day)
+  claim result.legs_flown == pairing.steps.count(step => step.role is :flying)
+
+  prove if is_legal(pairing.steps, day) {
+    every later in 0..pairing.steps.size {
+      every earlier in 0..later {
+        day.legs.at(pairing.steps[earlier].leg).arrives
+          < day.legs.at(pairing.steps[later].leg).departs
+      }
+    }
+  }
 
   legs = pairing.steps.map(step => day.legs.at(step.leg))
   flown = pairing.steps.filter(step => step.role is :flying).map(step => day.legs.at(step.leg))
@@ -36,5 +51,30 @@ pub fn Duty.amount(self, rule: DutyRule) -> Int {
 }
 
 pub fn Duty.breaches(self) -> List<DutyRule> {
+  claim result.size
+    == Int(@minutes_on_duty > 540) + Int(@minutes_flying > 360) + Int(@legs_flown > 4)
+
   DutyRule.all.filter(rule => @amount(rule) > rule.limit)
+}
+
+// How many limits an accepted pairing goes over, which scoring is proved against.
+pub spec fn breach_count(steps: [Step], day: Day) -> Int {
+  Int(time_on_duty(steps, day) > 9 * 60)
+    + Int(time_flying(steps, day) > 6 * 60)
+    + Int(steps.count(step => step.role is :flying) > 4)
+}
+
+spec fn time_on_duty(steps: [Step], day: Day) -> Int {
+  if steps.size == 0 { return 0 }
+  first = day.legs.get(steps[0].leg) else return 0
+  last = day.legs.get(steps[steps.size - 1].leg) else return 0
+  last.arrives - first.departs
+}
+
+spec fn time_flying(steps: [Step], day: Day) -> Int {
+  steps.sum(step => if step.role is :flying and day.legs.get(step.leg) is some(leg) {
+    leg.arrives - leg.departs
+  } else {
+    0
+  })
 }

@@ -1,7 +1,7 @@
 // What a plan costs. Points are penalties, so the lower score wins.
 import idmap { Id }
 import ./day { Leg }
-import ./duty { duty_of }
+import ./duty { breach_count, duty_of }
 import ./plan { Plan, is_all_legal }
 
 pub const points_per_uncovered_leg = 100
@@ -25,6 +25,8 @@ pub fn score(plan: Plan) -> Score {
   proved require is_all_legal(plan)
   claim result.uncovered
     == range_list(1, plan.day.legs.size() + 1).count(number => is_uncovered(plan, number))
+
+  claim result.breaches == plan.pairings.sum(pairing => breach_count(pairing.steps, plan.day))
 
   // However many pairings there are, a plan never leaves more uncovered than the day has.
   claim 0 <= result.uncovered <= plan.day.legs.size()
