@@ -1,7 +1,10 @@
 // What a plan costs. Points are penalties, so the lower score wins.
+part proofs/score
+
 import idmap { Id }
-import ./day { Leg }
+import ./day { Day, Leg }
 import ./duty { breach_count, duty_of }
+import ./pairing { Pairing, Step, is_legal, legal_legs_never_overlap }
 import ./plan { Plan, is_all_legal }
 
 pub const points_per_uncovered_leg = 100
@@ -23,22 +26,47 @@ pub fn Score.points(self) -> Int {
 
 pub fn score(plan: Plan) -> Score {
   proved require is_all_legal(plan)
-  claim result.uncovered
-    == range_list(1, plan.day.legs.size() + 1).count(number => is_uncovered(plan, number))
+  claim result.uncovered == uncovered_count(plan)
+  claim result.deadheads == deadhead_count(plan)
 
   claim result.breaches == plan.pairings.sum(pairing => breach_count(pairing.steps, plan.day))
 
   // However many pairings there are, a plan never leaves more uncovered than the day has.
   claim 0 <= result.uncovered <= plan.day.legs.size()
 
+  // A planner who marks no leg `d`, and never puts two crews on one, pays for no deadhead.
+  claim if has_no_riders(plan) { result.deadheads == 0 }
+
   // Only one crew can work a leg, so any other that's down to fly it rides as passengers.
   extra_crews = plan.day.legs.ids().sum(leg => max(crews_flying(plan, leg) - 1, 0))
   riders = plan.pairings.sum(pairing => pairing.steps.count(step => step.role is :deadhead))
   breaches = plan.pairings.sum(pairing => duty_of(pairing, plan.day).breaches().size)
+  proof deadheads_add_up(plan)
+  proof if has_no_riders(plan) { nobody_rides(plan) }
   Score {
     uncovered: count(uncovered_legs(plan).size),
     deadheads: count(riders + extra_crews),
     breaches: count(breaches),
+  }
+}
+
+spec fn uncovered_count(plan: Plan) -> Int {
+  range_list(1, plan.day.legs.size() + 1).count(number => is_uncovered(plan, number))
+}
+
+// Each covered leg is worked by one crew, and every other step of a pairing is a ride.
+spec fn deadhead_count(plan: Plan) -> Int {
+  covered = plan.day.legs.size() - uncovered_count(plan)
+  plan.pairings.sum(pairing => pairing.steps.size) - covered
+}
+
+spec fn has_no_riders(plan: Plan) -> Bool {
+  every letter, pairing in plan.pairings {
+    every step in pairing.steps {
+      step.role is :flying and every earlier in 0..letter {
+        every other in plan.pairings[earlier].steps { other.leg != step.leg }
+      }
+    }
   }
 }
 
