@@ -29,7 +29,9 @@ pub fn score(plan: Plan) -> Score {
   claim result.uncovered == uncovered_count(plan)
   claim result.deadheads == deadhead_count(plan)
 
-  claim result.breaches == plan.pairings.sum(pairing => breach_count(pairing.steps, plan.day))
+  claim result.breaches == total_breaches(plan)
+
+  claim result.points() == penalty(plan)
 
   // However many pairings there are, a plan never leaves more uncovered than the day has.
   claim 0 <= result.uncovered <= plan.day.legs.size()
@@ -48,6 +50,15 @@ pub fn score(plan: Plan) -> Score {
     deadheads: count(riders + extra_crews),
     breaches: count(breaches),
   }
+}
+
+// What a plan of accepted pairings costs. It pays for these three things, and for nothing else.
+pub spec fn penalty(plan: Plan) -> Int {
+  100 * uncovered_count(plan) + 30 * deadhead_count(plan) + 70 * total_breaches(plan)
+}
+
+spec fn total_breaches(plan: Plan) -> Int {
+  plan.pairings.sum(pairing => breach_count(pairing.steps, plan.day))
 }
 
 spec fn uncovered_count(plan: Plan) -> Int {

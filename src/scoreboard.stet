@@ -1,7 +1,7 @@
 // The reveal: both plans side by side, with their scores and the winner.
 import ./duty { duty_of }
 import ./plan { Plan, is_all_legal }
-import ./score { Count, Score, uncovered_legs }
+import ./score { Count, Score, penalty, uncovered_legs }
 import ./screens
 
 const column_width = 40
@@ -9,6 +9,7 @@ const numbers_per_line = 10
 
 pub fn render(left_name: Str, left: Plan, right_name: Str, right: Plan) -> Text {
   proved require is_all_legal(left) and is_all_legal(right)
+  claim ends_with_verdict(result, left_name, penalty(left), right_name, penalty(right))
 
   left_score = score.score(left)
   right_score = score.score(right)
@@ -20,6 +21,22 @@ pub fn render(left_name: Str, left: Plan, right_name: Str, right: Plan) -> Text 
     verdict(left_name, left_score, right_name, right_score),
   ]
   sections.join("\n\n")
+}
+
+// Whether the last line names the planner with the lower penalty, and gives both.
+pub spec fn ends_with_verdict(
+  board: [u8],
+  left_name: Str,
+  left: Int,
+  right_name: Str,
+  right: Int,
+) -> Bool {
+  if left == right {
+    return board.ends_with("\nIt's a draw, with {left} penalty points each.")
+  }
+
+  winner = if left < right { left_name } else { right_name }
+  board.ends_with("\n{winner} wins, with {min(left, right)} penalty points to {max(left, right)}.")
 }
 
 fn heading(name: Str) -> Text { "== {name} ".pad_end(column_width - 4, '=') }

@@ -1,4 +1,5 @@
-import ./samples { plan_of, small_day }
+import ./day { Day }
+import ./samples { leg, plan_of, small_day }
 
 fn board(left: [List<Int>], right: [List<Int>]) -> Text {
   render("ann", plan_of(small_day(), left), "bo", plan_of(small_day(), right))
@@ -32,3 +33,10 @@ expect board([[1, 3]], []).ends_with("ann wins, with 400 penalty points to 600."
 expect board([[1, 3]], [[4, 5]]).ends_with("It's a draw, with 400 penalty points each.")
 
 expect board([[4, 5], [4, 6]], []).contains("2 crews on leg 4, so 1 must ride")
+
+test "a perfect plan costs nothing, and beats any other" {
+  day = Day.new([leg(:ord, :stl, 600, 700), leg(:stl, :ord, 730, 830)])
+  text = render("ann", plan_of(day, [[1, -2]]), "bo", plan_of(day, [[1, 2]]))
+  expect text.count("Every leg is covered") == 1
+  expect text.ends_with("bo wins, with 0 penalty points to 130.")
+}
