@@ -20,11 +20,17 @@ pub data Leg { from: Airport, to: Airport, departs: Minute, arrives: Minute }
 
 pub fn Leg.minutes(self) -> Int { @arrives - @departs }
 
+// Screens have room for two digits of a leg's number.
+pub const max_legs = 99
+
 // A day never changes once it's made, so a leg keeps its id and its number.
 pub type Day { pub readonly legs: IdMap<Leg> }
+  claim @legs.size() <= max_legs
 
 // Numbers the legs from 1, in order of departure.
 pub fn Day.new(schedule: [Leg]) -> Day {
+  proved require schedule.size <= max_legs
+
   var legs = IdMap<Leg>.new()
   for leg in schedule.sorted_by(each => each.departs) { _ = legs.add(leg) }
   Day { legs }

@@ -1,7 +1,10 @@
 // Pairing Duel: two crew planners cover the same day's flights, in secret, over plain TCP lines.
-must only panic explicitly
+
+// A panic would end the process, and lose both plans.
+must not panic
 
 import cli
+import error
 import net
 import serving
 import sockets { Sockets }
@@ -20,7 +23,8 @@ fn main() {
   first_day = day else (1 + Random.below(day_count))
   _serving = serving.begin()
   socket = net.listen(address.host, address.port)
-  bound = Sockets.local_address(socket)?.endpoint() else panic("a TCP listener has an address")
+  bound = Sockets.local_address(socket)?.endpoint()
+    else fail error.other("the listening socket has no address")
   _ = sockets.until_signal([:term, :int], 5s, () => {
     Console.line("listening on {address.line_with_port(bound.port)}")
     server.serve(socket.id(), Room.new(first_day))

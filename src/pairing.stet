@@ -22,6 +22,14 @@ pub type Fault =
   | short_turn(Size)
   | ends_away(start: Airport, end: Airport)
 
+// Whether the fault's position, if it has one, is that of a step with another before it.
+pub spec fn Fault.fits(self, step_count: Int) -> Bool {
+  match self {
+    :wrong_airport(at) | :short_turn(at) => 1 <= at < step_count
+    :starts_away(_) | :ends_away(_, _) => true
+  }
+}
+
 // The rule for accepting a pairing, which `faults` is proved against.
 pub spec fn is_legal(steps: [Step], day: Day) -> Bool {
   if steps.size == 0 { return true }
@@ -44,6 +52,7 @@ spec fn connects(previous: Leg, next: Leg) -> Bool {
 pub fn Pairing.faults(self, day: Day) -> List<Fault> {
   require @belongs_to(day)
   claim result.is_empty() == is_legal(@steps, day)
+  claim every fault in result { fault.fits(@steps.size) }
 
   var faults = List<Fault>()
   if @steps.is_empty() { return faults }

@@ -14,7 +14,11 @@ pub const points_per_breach = 70
 pub type Count = Int where 0 <= it <= 1 << 32
 pub data Score { uncovered: Count, deadheads: Count, breaches: Count }
 
-fn count(number: Int) -> Count { Count.of(number) else panic("a day has only dozens of legs") }
+fn count(number: Int) -> Count {
+  proved require 0 <= number <= 1 << 32
+
+  Count.of(number) else never
+}
 
 pub fn Score.points(self) -> Int {
   claim result == 100 * @uncovered + 30 * @deadheads + 70 * @breaches
@@ -44,6 +48,7 @@ pub fn score(plan: Plan) -> Score {
   riders = plan.pairings.sum(pairing => pairing.steps.count(step => step.role is :deadhead))
   breaches = plan.pairings.sum(pairing => duty_of(pairing, plan.day).breaches().size)
   proof deadheads_add_up(plan)
+  proof counts_are_small(plan)
   proof if has_no_riders(plan) { nobody_rides(plan) }
   Score {
     uncovered: count(uncovered_legs(plan).size),

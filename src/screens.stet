@@ -66,6 +66,7 @@ pub fn pairing_report(plan: Plan, letter: Letter) -> Text {
 
 fn fault_text(fault: Fault, pairing: Pairing, day: Day) -> Text {
   require pairing.belongs_to(day)
+  proved require fault.fits(pairing.steps.size)
 
   match fault {
     :starts_away(start) => "it starts at {start.code}, which isn't a crew base"
@@ -85,9 +86,9 @@ fn fault_text(fault: Fault, pairing: Pairing, day: Day) -> Text {
 }
 
 fn numbered_leg(pairing: Pairing, day: Day, at: Int) -> (Int, Leg) {
-  require pairing.belongs_to(day)
+  require pairing.belongs_to(day), 0 <= at < pairing.steps.size
 
-  step = pairing.steps.get(at) else panic("a fault names a step that has one before it")
+  step = pairing.steps[at]
   (day.number_of(step.leg), day.legs.at(step.leg))
 }
 

@@ -49,7 +49,7 @@ fn Server.handle(edit self, take event: conns.Event<ClientId>) {
 }
 
 fn Server.accept(edit self, take socket: net.Conn) {
-  @accepted_count += 1
+  @accepted_count +%= 1  // An id only has to differ from those in use, which `add` checks.
   client = ClientId(@accepted_count)
   if not @connections.add(client, take socket) { return }
   @readers[client] = LineReader.new_fail_fast(max_line_size)

@@ -8,6 +8,7 @@ pub type DayNumber = Int where 1 <= it <= day_count
 
 const trips_per_base = 3
 const stray_legs = 3
+const longest_flight = 120  // in minutes
 
 // The same number always gives the same day.
 pub fn flight_day(number: DayNumber) -> Day {
@@ -27,43 +28,49 @@ pub fn flight_day(number: DayNumber) -> Day {
 }
 
 fn round_trip(edit rng: Rng, base: Airport) -> List<Leg> {
+  claim result.size <= 4
+
   var legs = List<Leg>(), from = base, departs = minutes_between(edit rng, 5 * 60, 11 * 60)
   leg_count = rng.between(3, 4)
   for number in 1..=leg_count {
+    invariant departs <= 11 * 60 + (number - 1) * (longest_flight + 60)
+
     to = if number == leg_count { base } else { airport_except(edit rng, [from, base]) }
     leg = flight(from, to, departs)
     legs.push(leg)
     from = to
-    departs = on_the_day(leg.arrives + minutes_between(edit rng, 30, 60))
+    departs = leg.arrives + minutes_between(edit rng, 30, 60)
   }
 
   legs
 }
 
 fn flight(from: Airport, to: Airport, departs: Minute) -> Leg {
-  require from != to
-
-  miles = F64(from.east - to.east).hypot(F64(from.north - to.north)).to_int(0, 1000)
-    else panic("the map is under 1,000 miles across")
+  require from != to, departs + longest_flight < 24 * 60
 
   // Taxiing and climbing take 40 minutes, and an aircraft cruises 40 miles in every five.
-  Leg { from, to, departs, arrives: on_the_day(departs + 40 + miles / 40 * 5) }
+  Leg { from, to, departs, arrives: departs + 40 + miles_between(from, to) / 40 * 5 }
+}
+
+fn miles_between(from: Airport, to: Airport) -> Int {
+  claim 0 <= result < 680
+
+  (east, north) = (from.east - to.east, from.north - to.north)
+  (east * east + north * north).isqrt()
 }
 
 fn airport_except(edit rng: Rng, excluded: [Airport]) -> Airport {
+  require excluded.size <= 2
   claim not excluded.has(result)
 
   others = Airport.all.filter(airport => not excluded.has(airport))
-  rng.choice(others) else panic("there are airports to choose from")
+  rng.choice(others) else never
 }
 
 // Picks a multiple of five minutes.
 fn minutes_between(edit rng: Rng, low: Minute, high: Minute) -> Minute {
   require low <= high
+  claim result <= high
 
   rng.between(low / 5, high / 5) * 5
-}
-
-fn on_the_day(minute: Int) -> Minute {
-  Minute.of(minute) else panic("trips start early enough to end by midnight")
 }

@@ -95,3 +95,21 @@ proof fn one_crew_at_most(pairings: [Pairing], leg: Id<Leg>) {
 
   claim pairings.count(pairing => flies(pairing.steps, leg)) <= 1
 }
+
+proof fn counts_are_small(plan: Plan) {
+  claim 0 <= plan.day.legs.ids().sum(leg => max(crews_flying(plan, leg) - 1, 0)) <= 26 * 99
+  claim if is_all_legal(plan) {
+    0
+      <= plan.pairings.sum(pairing => pairing.steps.count(step => step.role is :deadhead))
+      <= 26 * 99
+  }
+
+  claim 0 <= total_breaches(plan) <= 26 * 3
+
+  if is_all_legal(plan) {
+    prove every pairing in plan.pairings { pairing.steps.size <= 99 } by {
+      no_leg_twice(pairing.steps, plan.day)
+      pigeonhole(pairing.steps, step => step.leg, plan.day.legs.ids())
+    }
+  }
+}
