@@ -40,6 +40,14 @@ fn Duel.side(self, seat: Seat) -> read Side { @sides[Int(seat)] }
 pub fn Duel.has_committed(self, seat: Seat) -> Bool { @side(seat).is_committed }
 pub fn Duel.is_revealed(self) -> Bool { @sides[0].is_committed and @sides[1].is_committed }
 
+// Claims can read either plan.
+pub spec fn Duel.plan_at(self, seat: Seat) -> Plan { @side(seat).open() }
+
+// Whether this seat's plan, and whether it's committed, are the same in both duels.
+pub spec fn Duel.has_same_side(self, other: Duel, seat: Seat) -> Bool {
+  identical(@day, other.day) and identical(@side(seat), other.side(seat))
+}
+
 // Whether nothing has been planned or committed at this seat.
 pub spec fn Duel.is_blank(self, seat: Seat) -> Bool {
   not @has_committed(seat)
@@ -52,6 +60,10 @@ pub type View = hidden(mine: Plan) | revealed(mine: Plan, theirs: Plan)
 pub fn Duel.view(self, seat: Seat) -> View {
   claim (result is :revealed(_, _)) == (@has_committed(:first) and @has_committed(:second))
   claim if result is :revealed(mine, theirs) { is_all_legal(mine) and is_all_legal(theirs) }
+  claim match result {
+    :hidden(mine) => identical(mine, @plan_at(seat))
+    :revealed(mine, theirs) => identical((mine, theirs), (@plan_at(seat), @plan_at(seat.rival())))
+  }
 
   mine = @side(seat).open()
   if @is_revealed() { :revealed(mine, @side(seat.rival()).open()) } else { :hidden(mine) }

@@ -43,6 +43,12 @@ pub fn Plan.apply(edit self, letter: Letter, change: Change) fails ChangeError {
   @pairings[letter] = pairing
 }
 
+// Makes the change in a copy. Claims use this, since they can't call `apply`.
+pub fn Plan.changed(take self, letter: Letter, change: Change) -> Plan fails ChangeError {
+  @apply(letter, change)
+  self
+}
+
 // Puts a leg last. If the pairing already has it, it keeps its place and takes the new role.
 fn add(edit pairing: Pairing, day: Day, pick: Pick) fails ChangeError {
   leg = day.find(pick.number) else fail ChangeError.no_such_leg(pick.number)

@@ -5,6 +5,13 @@ import ./plan { ChangeError, Letter, Plan }
 import ./screens
 
 pub fn respond(edit duel: Duel, seat: Seat, move: Move) -> Text {
+  // Both the reply and the effect follow from the planner's own side of the duel.
+  spec expected = outcome((old duel).plan_at(seat), (old duel).has_committed(seat), move)
+  claim result == reply_text(expected.reply)
+  claim identical(duel.plan_at(seat), expected.plan)
+  claim duel.has_committed(seat) == expected.is_committed
+  claim duel.has_same_side(old duel, seat.rival())
+
   reply_text(make_move(edit duel, seat, move))
 }
 
@@ -18,6 +25,12 @@ type Reply =
   | bad_change(ChangeError, Letter)
 
 fn make_move(edit duel: Duel, seat: Seat, move: Move) -> Reply {
+  spec expected = outcome((old duel).plan_at(seat), (old duel).has_committed(seat), move)
+  claim identical(result, expected.reply)
+  claim identical(duel.plan_at(seat), expected.plan)
+  claim duel.has_committed(seat) == expected.is_committed
+  claim duel.has_same_side(old duel, seat.rival())
+
   match move {
     :show_legs => :legs(own_plan(duel, seat))
     :show_plan => :whole_plan(own_plan(duel, seat))
@@ -71,4 +84,31 @@ pub fn reply_ignores_rival(
   reply = make_move(edit one, seat, move)
   other_reply = make_move(edit other, seat, move)
   proof_only(identical(reply, other_reply) and one.looks_the_same(other, seat))
+}
+
+data Outcome { plan: Plan, is_committed: Bool, reply: Reply }
+
+// What a move has to do. It isn't given the rival's plan.
+spec fn outcome(plan: Plan, is_committed: Bool, move: Move) -> Outcome {
+  opaque
+  match move {
+    :show_legs => Outcome { plan, is_committed, reply: :legs(plan) }
+    :show_plan => Outcome { plan, is_committed, reply: :whole_plan(plan) }
+    :change(_, _) | :commit if is_committed => Outcome {
+      plan,
+      is_committed,
+      reply: :refused(:already_committed),
+    }
+    :change(letter, change) => {
+      changed = plan.changed(letter, change) catch error {
+        return Outcome { plan, is_committed, reply: :bad_change(error, letter) }
+      }
+
+      Outcome { plan: changed, is_committed, reply: :pairing(changed, letter) }
+    }
+    :commit => match plan.first_draft() {
+      some(letter) => Outcome { plan, is_committed, reply: :refused(:has_draft(letter)) }
+      none => Outcome { plan, is_committed: true, reply: :committed }
+    }
+  }
 }
