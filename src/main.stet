@@ -8,9 +8,15 @@ import error
 import net
 import serving
 import sockets { Sockets }
+import ./duel
 import ./room { Room }
 import ./server
 import ./timetable { DayNumber, day_count }
+
+// What's proved of `Room.handle` covers the whole server, since nothing else opens or edits a plan.
+claim never uses duel.Side.open except [Room.handle]
+claim never uses duel.Duel.apply except [Room.handle]
+claim never uses duel.Duel.vacate except [Room.handle]
 
 // Serves a two-player crew pairing game. Players connect with a line client, such as nc.
 data Options is cli.Cli {

@@ -1,9 +1,12 @@
 // The room where the duel is played. It seats two planners and answers each client's lines. It
 // knows nothing of sockets, and is given the time and its random keys.
+part proofs/secrecy
+
 import sha256
 import ./command { Command, Move, Name, ParseError }
 import ./duel { Duel, Seat }
 import ./help
+import ./plan { is_all_legal }
 import ./play
 import ./scoreboard
 import ./timetable { DayNumber, day_count }
@@ -53,8 +56,20 @@ pub type Room {
   // Until the reveal, an open seat has no plan for a newcomer to read, and hasn't committed.
   claim @duel.is_revealed() or @planners[0] is not none or @duel.is_blank(:first)
   claim @duel.is_revealed() or @planners[1] is not none or @duel.is_blank(:second)
+  // No client has both seats.
+  claim not (@planners[0]?.client() is some(client) and @planners[1]?.client() == client)
+
+// Whether this is the connection of the planner at this seat.
+spec fn Room.seats(self, client: ClientId, seat: Seat) -> Bool {
+  @planners[Int(seat)] is some(planner) and planner.presence == :connected(client)
+}
+
+// Whether nothing is left over from an earlier event.
+pub spec fn Room.is_idle(self) -> Bool { @outputs.size == 0 }
 
 pub fn Room.new(day_number: DayNumber) -> Room {
+  claim result.is_idle()
+
   Room { day_number, duel: Duel.new(timetable.flight_day(day_number)) }
 }
 
@@ -66,6 +81,21 @@ pub fn Room.handle(
   now: MonotonicTime,
   new_key: fn() -> Text,
 ) -> List<Output> uses nothing {
+  proved require @is_idle()
+  claim @is_idle()
+
+  // A move that doesn't commit is answered only to its sender, and changes only the sender's plan.
+  claim every seat: Seat {
+    if event is :command(:play(_))
+        and (old self).seats(client, seat)
+        and @duel.has_committed(seat) == (old self).duel.has_committed(seat) {
+      result.size == 1
+        and result[0] is :say(receiver, _)
+        and receiver == client
+        and @differs_only_in_plan(old self, seat)
+    }
+  }
+
   match event {
     :connect => @connect(client)
     :disconnect => @disconnect(client, now)
@@ -138,10 +168,15 @@ fn Room.seat_where(self, test: fn(Planner) -> Bool) -> Seat? {
 }
 
 fn Room.seat_of(self, client: ClientId) -> Seat? {
+  claim (result == :first) == @seats(client, :first)
+  claim (result == :second) == @seats(client, :second)
+
   @seat_where(planner => planner.client() == client)
 }
 
 fn Room.join(edit self, client: ClientId, name: Name, now: MonotonicTime, key: Str) {
+  proved require @seat_of(client) is none
+
   // A seat's hold only matters once somebody wants to sit down, so it needs no timer.
   for each in Seat.all {
     if @occupant(each) is some(planner) and planner.is_overdue(now) { @vacate(each) }
@@ -163,6 +198,8 @@ fn Room.join(edit self, client: ClientId, name: Name, now: MonotonicTime, key: S
 }
 
 fn Room.resume(edit self, client: ClientId, key: Str) {
+  proved require @seat_of(client) is none
+
   seat = @seat_where(planner => sha256.constant_time_eq(planner.key, key))
     else return @dismiss(client, "error: no seat has that key")
 
@@ -242,16 +279,18 @@ fn Room.start_next_day(edit self) {
 fn Room.situation(self, seat: Seat) -> Text {
   if @duel.is_revealed() { return "Day {@day_number} is over. Type result or again." }
 
-  rival = match @occupant(seat.rival()) {
+  rival = describe_rival(@planners[Int(seat.rival())], @duel.has_committed(seat.rival()))
+  next = if @duel.has_committed(seat) { "You have committed." } else { "Type legs to start." }
+  "Day {@day_number} has {@duel.day.legs.size()} legs. {rival} {next}"
+}
+
+fn describe_rival(rival: Planner?, has_committed: Bool) -> Text {
+  match rival {
     none => "You have no rival yet."
-    some(planner) if @duel.has_committed(seat.rival()) =>
-      "Your rival, {planner.name}, has committed."
+    some(planner) if has_committed => "Your rival, {planner.name}, has committed."
     some(planner) if planner.client() is none => "Your rival, {planner.name}, is away."
     some(planner) => "Your rival is {planner.name}."
   }
-
-  next = if @duel.has_committed(seat) { "You have committed." } else { "Type legs to start." }
-  "Day {@day_number} has {@duel.day.legs.size()} legs. {rival} {next}"
 }
 
 // Output

@@ -25,9 +25,12 @@ type Server {
   undelivered: Deque<Output> = Deque(),
   accepted_count: Int = 0,
 }
+  claim @room.is_idle()
 
 // Serves the room on a listening socket until the task is canceled.
 pub fn serve(listener: net.ConnId, take room: Room) {
+  proved require room.is_idle()
+
   var server = Server { room }
   while not tasks.is_canceled() {
     server.connections.wait_and_accept([listener])
