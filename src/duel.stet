@@ -103,7 +103,10 @@ pub fn Duel.commit(edit self, seat: Seat) fails Refusal {
 // A revealed duel is final, and keeps both.
 pub fn Duel.vacate(edit self, seat: Seat) {
   claim identical(@side(seat.rival()), (old self).side(seat.rival()))
-  claim if not (old self).is_revealed() { @is_blank(seat) }
+  claim identical(@day, old @day)
+  claim if not (old self).is_revealed() {
+    @is_blank(seat) and identical(@plan_at(seat), Plan.new(@day))
+  }
 
   if not @is_revealed() { @sides[Int(seat)] = Side.new(@day) }
 }
@@ -111,8 +114,9 @@ pub fn Duel.vacate(edit self, seat: Seat) {
 // Whether two duels differ in nothing but the plan of this seat's rival.
 pub spec fn Duel.looks_the_same(self, other: Duel, seat: Seat) -> Bool {
   identical(@day, other.day)
+    and @sides[0].is_committed == other.sides[0].is_committed
+    and @sides[1].is_committed == other.sides[1].is_committed
     and identical(@side(seat), other.side(seat))
-    and @has_committed(seat.rival()) == other.has_committed(seat.rival())
 }
 
 // Until both have committed, a planner's view says nothing about the rival's plan.

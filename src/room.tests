@@ -1,4 +1,3 @@
-import codec
 import tasks
 
 // With so few clients, legs and letters, random lines often meet.
@@ -18,13 +17,13 @@ table Line  | text: Str {
   quit      | "quit"
 }
 
-type Action = send(Line) | join | resume(Seat) | drop | commit_both | wait_long
+type Action = send(Line) | join | resume(Client) | drop | commit_both | wait_long
 
 // Handles an event and carries out its outputs as the server would. Returns what each client is
 // sent.
 fn Room.serve(edit self, client: ClientId, event: Event) -> List<(ClientId, Text)> {
   var sent = List<(ClientId, Text)>()
-  for output in @handle(client, event, Clock.monotonic(), () => codec.hex(Random.bytes(16))) {
+  for output in @handle(client, event, Clock.monotonic(), () => "key{Int(client)}") {
     match output {
       :say(receiver, text) => sent.push((receiver, text))
       :hang_up(receiver) => sent.append(@serve(receiver, :disconnect))
@@ -51,7 +50,7 @@ test "whatever clients do, legs go only to whoever asked, until the reveal" (
     match action {
       :send(line) => sent = room.receive(client, line.text)
       :join => sent = room.receive(client, "join planner{number}")
-      :resume(seat) => sent = room.receive(client, "resume {room.occupant(seat)?.key else "none"}")
+      :resume(owner) => sent = room.receive(client, "resume key{owner}")
       :drop => sent = room.serve(client, :disconnect)
       :commit_both => for each in 0..=2 { sent.append(room.receive(ClientId(each), "commit")) }
       :wait_long => _ = tasks.sleep(11m)
@@ -61,11 +60,14 @@ test "whatever clients do, legs go only to whoever asked, until the reveal" (
     for (receiver, text) in sent {
       // Only a line about a leg has a dash.
       if not text.contains(" - ") { continue }
-      expect room.seat_of(receiver) is not none
+      expect room.lobby.seat_of(receiver) is not none
       expect receiver == client or is_reveal
     }
 
-    expect Seat.all.count(seat => room.occupant(seat)?.client() == client) <= 1
+    // What's said to each seat goes to a different client.
+    var lobby = copy room.lobby
+    for seat in Seat.all { lobby.tell(seat, "") }
+    expect lobby.outputs.count(output => output == :say(client, "")) <= 1
   }
 }
 

@@ -5,7 +5,8 @@ import conns { Conns }
 import net
 import streams { LineReader }
 import tasks
-import ./room { ClientId, Event, Output, Room }
+import ./lobby { ClientId, Output }
+import ./room { Event, Room }
 
 const max_line_size = 1024
 const goodbye_timeout = 2s

@@ -7,30 +7,31 @@
 part of room
 
 spec fn Room.differs_only_in_plan(self, other: Room, secret: Seat) -> Bool {
-  identical(self, Room { ..other, duel: @duel })
+  @day_number == other.day_number
+    and identical(@lobby, other.lobby)
     and @duel.looks_the_same(other.duel, secret.rival())
 }
 
-// An event that's about to happen in two rooms, which differ only in one plan that isn't revealed.
+// Two rooms that differ only in one plan, which isn't revealed, and a client that's about to act.
 pub type Trial {
   one: Room,
   other: Room,
   secret: Seat,
   client: ClientId,
-  event: Event,
   now: MonotonicTime,
   key: Text,
 }
   claim @one.is_idle()
     and not @one.duel.is_revealed()
     and @one.differs_only_in_plan(@other, @secret)
-  // It may be any event, but for a move by that plan's owner, which has to be a valid commit in
-  // both.
-  claim if @event is :command(:play(move)) and @one.seats(@client, @secret) {
-    move is :commit
+
+// Whether the move is someone else's, or is a commit that's valid in both rooms.
+spec fn Trial.is_public(self, move: Move) -> Bool {
+  not @one.lobby.seats(@client, @secret)
+    or (move is :commit
       and is_all_legal(@one.duel.plan_at(@secret))
-      and is_all_legal(@other.duel.plan_at(@secret))
-  }
+      and is_all_legal(@other.duel.plan_at(@secret)))
+}
 
 pub type Aftermath {
   one: Room,
@@ -40,8 +41,8 @@ pub type Aftermath {
   other_outputs: List<Output>,
 }
 
-fn Trial.run(take self) -> Aftermath {
-  var Trial { one, other, secret, client, event, now, key } = take self
+fn Trial.run(take self, event: Event) -> Aftermath {
+  var Trial { one, other, secret, client, now, key } = take self
   outputs = one.handle(client, event, now, () => key)
   other_outputs = other.handle(client, event, now, () => key)
   Aftermath { one, other, secret, outputs, other_outputs }
@@ -54,74 +55,47 @@ spec fn Aftermath.tells_nothing(self) -> Bool {
     or (identical(@outputs, @other_outputs) and @one.differs_only_in_plan(@other, @secret))
 }
 
-// Each arm just calls `Trial.run`, since one proof of them all is too long.
-pub fn events_ignore_plan(take trial: Trial) -> Aftermath {
+// Each arm just runs the event, since one proof of them all is too long.
+pub fn events_ignore_plan(take trial: Trial, event: Event) -> Aftermath {
+  proved require if event is :command(:play(move)) { trial.is_public(move) }
   claim result.tells_nothing()
 
-  match trial.event {
-    :connect | :disconnect | :typo(_) => run_non_command(trial)
-    :command(:help | :rules | :result | :again) => run_question(trial)
-    :command(:join(_)) => run_join(trial)
-    :command(:resume(_)) => run_resume(trial)
+  match event {
+    :connect => trial.run(:connect)
+    :disconnect => trial.run(:disconnect)
+    :typo(error) => trial.run(:typo(error))
+    :command(:help) => trial.run(:command(:help))
+    :command(:rules) => trial.run(:command(:rules))
+    :command(:result) => trial.run(:command(:result))
+    :command(:again) => trial.run(:command(:again))
+    :command(:join(name)) => run_join(trial, name)
+    :command(:resume(key)) => run_resume(trial, key)
     :command(:quit) => run_quit(trial)
-    :command(:play(_)) => run_move(trial)
+    :command(:play(move)) => run_move(trial, move)
   }
 }
 
-fn run_non_command(take trial: Trial) -> Aftermath {
-  proved require trial.event is not :command(_)
+fn run_join(take trial: Trial, name: Name) -> Aftermath {
   claim result.tells_nothing()
 
-  trial.run()
+  trial.run(:command(:join(name)))
 }
 
-fn run_question(take trial: Trial) -> Aftermath {
-  proved require trial.event is :command(:help | :rules | :result | :again)
+fn run_resume(take trial: Trial, key: Text) -> Aftermath {
   claim result.tells_nothing()
 
-  trial.run()
-}
-
-fn run_join(take trial: Trial) -> Aftermath {
-  proved require trial.event is :command(:join(_))
-  claim result.tells_nothing()
-
-  spec is_first_overdue = trial.one.planners[0] is some(planner) and planner.is_overdue(trial.now)
-  spec is_second_overdue = trial.one.planners[1] is some(planner) and planner.is_overdue(trial.now)
-  spec secret = trial.secret
-  after = trial.run()
-  prove identical(after.outputs, after.other_outputs) by {
-    cases is_first_overdue, is_second_overdue, secret
-  }
-
-  prove after.one.differs_only_in_plan(after.other, secret) by {
-    cases is_first_overdue, is_second_overdue, secret
-  }
-
-  after
-}
-
-fn run_resume(take trial: Trial) -> Aftermath {
-  proved require trial.event is :command(:resume(_))
-  claim result.tells_nothing()
-
-  trial.run()
+  trial.run(:command(:resume(key)))
 }
 
 fn run_quit(take trial: Trial) -> Aftermath {
-  proved require trial.event is :command(:quit)
   claim result.tells_nothing()
 
-  trial.run()
+  trial.run(:command(:quit))
 }
 
-fn run_move(take trial: Trial) -> Aftermath {
-  proved require trial.event is :command(:play(_))
+fn run_move(take trial: Trial, move: Move) -> Aftermath {
+  proved require trial.is_public(move)
   claim result.tells_nothing()
 
-  spec is_own = trial.one.seats(trial.client, trial.secret)
-  spec secret = trial.secret
-  after = trial.run()
-  prove after.tells_nothing() by { cases is_own, secret }
-  after
+  trial.run(:command(:play(move)))
 }

@@ -1,0 +1,217 @@
+// Who is connected, who has each seat, and what they're about to be sent. The lobby is never given
+// the duel, so nothing here can depend on a plan.
+import sha256
+import ./command { Name }
+import ./duel { Seat }
+
+const seat_hold_minutes = 10
+const max_visitors = 32
+
+pub type ClientId = distinct Int
+
+// Something for the server to do. A text has no final newline.
+pub type Output = say(ClientId, Text) | hang_up(ClientId)
+
+type Presence = connected(ClientId) | away(since: MonotonicTime)
+
+type Planner {
+  name: Name,
+  key: Text,  // all that a new connection needs to take over the seat and read its plan
+  presence: Presence,
+  last_result: Text? = none,  // This outlasts its day, for a planner who was away at the reveal.
+  wants_next_day: Bool = false,
+}
+
+fn Planner.client(self) -> ClientId? {
+  if @presence is :connected(client) { client } else { none }
+}
+
+pub type Lobby {
+  planners: [Planner?; 2] = [none, none],
+  visitors: List<ClientId> = [],            // the clients with no seat, oldest first
+  pub readonly outputs: List<Output> = [],  // the answer to the event that's being handled
+}
+  // No client has both seats.
+  claim not (@planners[0]?.client() is some(client) and @planners[1]?.client() == client)
+
+pub fn Lobby.new() -> Lobby { Lobby {} }
+
+pub fn Lobby.connect(edit self, client: ClientId) {
+  claim identical(@planners, old @planners)
+
+  @say(client, "Welcome to Pairing Duel. Type join NAME to play, or help.")
+
+  // Otherwise silent clients could use up the connections, and keep a planner from coming back.
+  @visitors.push(client)
+  if @visitors.size > max_visitors {
+    oldest = @visitors.remove(0)
+    @dismiss(oldest, "* too many clients are waiting")
+  }
+}
+
+pub fn Lobby.disconnect(edit self, client: ClientId, now: MonotonicTime) {
+  @visitors.retain(visitor => visitor != client)
+  seat = @seat_of(client) else return
+  @planner(seat).presence = :away(now)
+  @tell(seat.rival(), "* {@name(seat)} is away, and has {seat_hold_minutes} minutes to come back")
+}
+
+// Seats
+
+fn Lobby.occupant(self, seat: Seat) -> read Planner? { @planners[Int(seat)] }
+
+fn Lobby.planner(self, seat: Seat) -> edit Planner {
+  require @is_taken(seat)
+
+  @planners[Int(seat)] else never
+}
+
+fn Lobby.seat_where(self, test: fn(Planner) -> Bool) -> Seat? {
+  Seat.all.first_where(seat => @occupant(seat) is some(planner) and test(planner))
+}
+
+pub fn Lobby.is_taken(self, seat: Seat) -> Bool { @occupant(seat) is not none }
+
+pub fn Lobby.is_overdue(self, seat: Seat, now: MonotonicTime) -> Bool {
+  @occupant(seat)?.presence is some(:away(since)) and now - since >= 1m * seat_hold_minutes
+}
+
+pub fn Lobby.name(self, seat: Seat) -> Name {
+  require @is_taken(seat)
+
+  @planner(seat).name
+}
+
+// Whether this is the connection of the planner at this seat.
+pub spec fn Lobby.seats(self, client: ClientId, seat: Seat) -> Bool {
+  @planners[Int(seat)] is some(planner) and planner.presence == :connected(client)
+}
+
+pub fn Lobby.seat_of(self, client: ClientId) -> Seat? {
+  claim (result == :first) == @seats(client, :first)
+  claim (result == :second) == @seats(client, :second)
+
+  @seat_where(planner => planner.client() == client)
+}
+
+// Gives the client an open seat, or says why not.
+pub fn Lobby.join(edit self, client: ClientId, name: Name, key: Str) -> Seat? {
+  proved require not @seats(client, :first) and not @seats(client, :second)
+
+  if @seat_where(planner => planner.name.equals_no_case_ascii(name)) is not none {
+    @say(client, "error: that name is taken. If it's yours, type resume KEY")
+    return none
+  }
+
+  seat = Seat.all.first_where(each => not @is_taken(each)) else {
+    @say(client, "error: both seats are taken")
+    return none
+  }
+
+  @planners[Int(seat)] = Planner { name, key, presence: :connected(client) }
+  @visitors.retain(visitor => visitor != client)
+  @tell(seat, "Hello, {name}. If you lose your connection, come back with: resume {key}")
+  @tell(seat.rival(), "* {name} has joined")
+  seat
+}
+
+// Gives the client the seat that has this key, or else dismisses it.
+pub fn Lobby.resume(edit self, client: ClientId, key: Str) -> Seat? {
+  proved require not @seats(client, :first) and not @seats(client, :second)
+
+  seat = @seat_where(planner => sha256.constant_time_eq(planner.key, key)) else {
+    @dismiss(client, "error: no seat has that key")
+    return none
+  }
+
+  // The old connection may be dead without the server having noticed.
+  if @planner(seat).client() is some(previous) {
+    @dismiss(previous, "* your seat has moved to another connection")
+  }
+
+  @planner(seat).presence = :connected(client)
+  @visitors.retain(visitor => visitor != client)
+  name = @name(seat)
+  @tell(seat, "Welcome back, {name}.")
+  @tell(seat.rival(), "* {name} is back")
+  seat
+}
+
+pub fn Lobby.vacate(edit self, seat: Seat) {
+  planner = @planners[Int(seat)].take() else return
+  @tell(seat.rival(), "* {planner.name} has left, and the seat is open")
+}
+
+pub fn Lobby.describe_rival(self, seat: Seat, has_committed: Bool) -> Text {
+  match @occupant(seat.rival()) {
+    none => "You have no rival yet."
+    some(planner) if has_committed => "Your rival, {planner.name}, has committed."
+    some(planner) if planner.client() is none => "Your rival, {planner.name}, is away."
+    some(planner) => "Your rival is {planner.name}."
+  }
+}
+
+// After the reveal
+
+pub fn Lobby.announce_result(edit self, seat: Seat, board: Str) {
+  require @is_taken(seat)
+
+  @tell(seat, "{board}\nType again to play the next day.")
+  @planner(seat).last_result = board
+}
+
+pub fn Lobby.show_result(edit self, seat: Seat) {
+  require @is_taken(seat)
+  claim identical(@planners, old @planners)
+
+  @tell(seat, @planner(seat).last_result else "error: you haven't finished a duel yet")
+}
+
+// Returns true if nobody else has to ask.
+pub fn Lobby.ask_for_next_day(edit self, seat: Seat) -> Bool {
+  require @is_taken(seat)
+
+  had_asked = replace(edit @planner(seat).wants_next_day, true)
+  if not @is_taken(seat.rival()) or @wants_next_day(seat.rival()) { return true }
+
+  @tell(seat, "The next day starts when {@name(seat.rival())} types again.")
+  if not had_asked { @tell(seat.rival(), "* {@name(seat)} wants to play again") }
+  false
+}
+
+pub fn Lobby.wants_next_day(self, seat: Seat) -> Bool {
+  @occupant(seat) is some(planner) and planner.wants_next_day
+}
+
+pub fn Lobby.announce_day(edit self, seat: Seat, situation: Str) {
+  if not @is_taken(seat) { return }
+  @planner(seat).wants_next_day = false
+  @tell(seat, situation)
+}
+
+// Output
+
+pub fn Lobby.say(edit self, client: ClientId, text: Str) {
+  claim identical(@planners, old @planners)
+
+  @outputs.push(:say(client, text))
+}
+
+pub fn Lobby.tell(edit self, seat: Seat, text: Str) {
+  claim identical(@planners, old @planners)
+
+  if @occupant(seat)?.client() is some(client) { @say(client, text) }
+}
+
+pub fn Lobby.dismiss(edit self, client: ClientId, last_words: Str) {
+  claim identical(@planners, old @planners)
+
+  @say(client, last_words)
+  @outputs.push(:hang_up(client))
+}
+
+pub fn Lobby.take_outputs(edit self) -> List<Output> {
+  claim identical(@planners, old @planners)
+
+  replace(edit @outputs, [])
+}
