@@ -248,6 +248,30 @@ test "the next day starts when both have asked for it, with empty plans" with sc
   })
 }
 
+test "the next day starts when the only planner who hadn't asked for it leaves" with scenarios {
+  with_server(() => {
+    seat_both()
+    for name in ["ann", "bo"] { _ = send(name, "commit\n") }
+    expect send("ann", "again\n").ends_with("The next day starts when bo types again.\n")
+    _ = send_last("bo", "quit\n")
+    expect receive("ann").starts_with("* bo has left, and the seat is open\nDay 2 has")
+  })
+}
+
+test "the next day starts when that planner's seat is freed, even by a join that's refused"
+    with scenarios {
+  with_server(() => {
+    seat_both()
+    for name in ["ann", "bo"] { _ = send(name, "commit\n") }
+    _ = send("ann", "again\n")
+    close("bo")
+    wait(10m)
+    expect join("ANN").starts_with("error: that name is taken")
+    expect receive("ann").contains("* bo has left, and the seat is open\nDay 2 has")
+    expect join("cy").contains("Day 2 has")
+  })
+}
+
 test "a planner who was away at the reveal can still read the result" with scenarios {
   with_server(() => {
     resume = resume_line(join("ann"))

@@ -113,6 +113,9 @@ fn Room.join(edit self, client: ClientId, name: Name, now: MonotonicTime, key: S
 fn Room.vacate(edit self, seat: Seat) {
   @duel.vacate(seat)
   @lobby.vacate(seat)
+
+  // The rival may have been waiting only for this planner to type again.
+  if @duel.is_revealed() and @lobby.wants_next_day(seat.rival()) { @start_next_day() }
 }
 
 // Playing
