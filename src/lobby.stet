@@ -33,12 +33,14 @@ pub type Lobby {
 }
   // No client has both seats.
   claim not (@planners[0]?.client() is some(client) and @planners[1]?.client() == client)
+  // Only these change who has a seat.
+  claim every pub method except [disconnect, join, resume, vacate] {
+    @has_same_holder(old self, :first) and @has_same_holder(old self, :second)
+  }
 
 pub fn Lobby.new() -> Lobby { Lobby {} }
 
 pub fn Lobby.connect(edit self, client: ClientId) {
-  claim identical(@planners, old @planners)
-
   @say(client, "Welcome to Pairing Duel. Type join NAME to play, or help.")
 
   // Otherwise silent clients could use up the connections, and keep a planner from coming back.
@@ -50,6 +52,14 @@ pub fn Lobby.connect(edit self, client: ClientId) {
 }
 
 pub fn Lobby.disconnect(edit self, client: ClientId, now: MonotonicTime) {
+  claim every seat: Seat {
+    if (old self).seats(client, seat) {
+      @key_at(seat) == (old self).key_at(seat) and @planners[Int(seat)]?.presence == :away(now)
+    } else {
+      @has_same_holder(old self, seat)
+    }
+  }
+
   @visitors.retain(visitor => visitor != client)
   seat = @seat_of(client) else return
   @planner(seat).presence = :away(now)
@@ -87,6 +97,24 @@ pub spec fn Lobby.seats(self, client: ClientId, seat: Seat) -> Bool {
   @planners[Int(seat)] is some(planner) and planner.presence == :connected(client)
 }
 
+// Whether the seat is open, or its planner has been away for ten minutes.
+pub spec fn Lobby.is_free(self, seat: Seat, now: MonotonicTime) -> Bool {
+  planner = @planners[Int(seat)] else return true
+  planner.presence is :away(since) and now - since >= 10m
+}
+
+pub spec fn Lobby.has_same_holder(self, other: Lobby, seat: Seat) -> Bool {
+  @key_at(seat) == other.key_at(seat)
+    and @planners[Int(seat)]?.presence == other.planners[Int(seat)]?.presence
+}
+
+pub spec fn Lobby.has_newcomer(self, seat: Seat, client: ClientId, key: Str) -> Bool {
+  @seats(client, seat) and @key_at(seat) == key and @result_at(seat) is none
+}
+
+pub spec fn Lobby.key_at(self, seat: Seat) -> Text? { @planners[Int(seat)]?.key }
+pub spec fn Lobby.result_at(self, seat: Seat) -> Text? { @planners[Int(seat)]?.last_result }
+
 pub fn Lobby.seat_of(self, client: ClientId) -> Seat? {
   claim (result == :first) == @seats(client, :first)
   claim (result == :second) == @seats(client, :second)
@@ -97,6 +125,10 @@ pub fn Lobby.seat_of(self, client: ClientId) -> Seat? {
 // Gives the client an open seat, or says why not.
 pub fn Lobby.join(edit self, client: ClientId, name: Name, key: Str) -> Seat? {
   proved require not @seats(client, :first) and not @seats(client, :second)
+  claim every each: Seat { result == each or @has_same_holder(old self, each) }
+  claim if result is some(taken) {
+    not (old self).is_taken(taken) and @has_newcomer(taken, client, key)
+  }
 
   if @seat_where(planner => planner.name.equals_no_case_ascii(name)) is not none {
     @say(client, "error: that name is taken. If it's yours, type resume KEY")
@@ -118,6 +150,12 @@ pub fn Lobby.join(edit self, client: ClientId, name: Name, key: Str) -> Seat? {
 // Gives the client the seat that has this key, or else dismisses it.
 pub fn Lobby.resume(edit self, client: ClientId, key: Str) -> Seat? {
   proved require not @seats(client, :first) and not @seats(client, :second)
+  claim every each: Seat { result == each or @has_same_holder(old self, each) }
+  claim (result is not none)
+    == ((old self).key_at(:first) == key or (old self).key_at(:second) == key)
+  claim if result is some(taken) {
+    (old self).key_at(taken) == key and @key_at(taken) == key and @seats(client, taken)
+  }
 
   seat = @seat_where(planner => sha256.constant_time_eq(planner.key, key)) else {
     @dismiss(client, "error: no seat has that key")
@@ -138,6 +176,8 @@ pub fn Lobby.resume(edit self, client: ClientId, key: Str) -> Seat? {
 }
 
 pub fn Lobby.vacate(edit self, seat: Seat) {
+  claim not @is_taken(seat) and @has_same_holder(old self, seat.rival())
+
   planner = @planners[Int(seat)].take() else return
   @tell(seat.rival(), "* {planner.name} has left, and the seat is open")
 }
@@ -162,7 +202,6 @@ pub fn Lobby.announce_result(edit self, seat: Seat, board: Str) {
 
 pub fn Lobby.show_result(edit self, seat: Seat) {
   require @is_taken(seat)
-  claim identical(@planners, old @planners)
 
   @tell(seat, @planner(seat).last_result else "error: you haven't finished a duel yet")
 }
@@ -184,6 +223,8 @@ pub fn Lobby.wants_next_day(self, seat: Seat) -> Bool {
 }
 
 pub fn Lobby.announce_day(edit self, seat: Seat, situation: Str) {
+  claim every each: Seat { @result_at(each) == (old self).result_at(each) }
+
   if not @is_taken(seat) { return }
   @planner(seat).wants_next_day = false
   @tell(seat, situation)
@@ -191,27 +232,15 @@ pub fn Lobby.announce_day(edit self, seat: Seat, situation: Str) {
 
 // Output
 
-pub fn Lobby.say(edit self, client: ClientId, text: Str) {
-  claim identical(@planners, old @planners)
-
-  @outputs.push(:say(client, text))
-}
+pub fn Lobby.say(edit self, client: ClientId, text: Str) { @outputs.push(:say(client, text)) }
 
 pub fn Lobby.tell(edit self, seat: Seat, text: Str) {
-  claim identical(@planners, old @planners)
-
   if @occupant(seat)?.client() is some(client) { @say(client, text) }
 }
 
 pub fn Lobby.dismiss(edit self, client: ClientId, last_words: Str) {
-  claim identical(@planners, old @planners)
-
   @say(client, last_words)
   @outputs.push(:hang_up(client))
 }
 
-pub fn Lobby.take_outputs(edit self) -> List<Output> {
-  claim identical(@planners, old @planners)
-
-  replace(edit @outputs, [])
-}
+pub fn Lobby.take_outputs(edit self) -> List<Output> { replace(edit @outputs, []) }

@@ -1,6 +1,6 @@
 // The room where the duel is played. It joins the lobby to the duel, and answers each client's
 // lines. It knows nothing of sockets, and is given the time and its random keys.
-part proofs/secrecy
+part proofs/seats, proofs/secrecy
 
 import ./command { Command, Move, Name, ParseError }
 import ./duel { Duel, Seat }
@@ -99,6 +99,12 @@ fn Room.obey(
 
 fn Room.join(edit self, client: ClientId, name: Name, now: MonotonicTime, key: Str) {
   proved require not @lobby.seats(client, :first) and not @lobby.seats(client, :second)
+  claim every each: Seat {
+    @lobby.has_same_holder(old @lobby, each)
+      or ((old @lobby).is_free(each, now)
+        and (not @lobby.is_taken(each)
+          or (@lobby.has_newcomer(each, client, key) and @duel.is_blank(each))))
+  }
 
   // A seat's hold only matters once somebody wants to sit down, so it needs no timer.
   if @lobby.is_overdue(:first, now) { @vacate(:first) }
@@ -111,6 +117,8 @@ fn Room.join(edit self, client: ClientId, name: Name, now: MonotonicTime, key: S
 }
 
 fn Room.vacate(edit self, seat: Seat) {
+  claim not @lobby.is_taken(seat) and @lobby.has_same_holder(old @lobby, seat.rival())
+
   @duel.vacate(seat)
   @lobby.vacate(seat)
 
@@ -122,6 +130,7 @@ fn Room.vacate(edit self, seat: Seat) {
 
 fn Room.play(edit self, seat: Seat, move: Move) {
   require @lobby.is_taken(seat)
+  claim every each: Seat { @lobby.has_same_holder(old @lobby, each) }
 
   had_committed = @duel.has_committed(seat)
   @lobby.tell(seat, play.respond(edit @duel, seat, move))
@@ -151,6 +160,12 @@ fn Room.ask_for_next_day(edit self, seat: Seat) {
 }
 
 fn Room.start_next_day(edit self) {
+  claim every each: Seat {
+    @duel.is_blank(each)
+      and @lobby.has_same_holder(old @lobby, each)
+      and @lobby.result_at(each) == (old @lobby).result_at(each)
+  }
+
   @day_number = @day_number % day_count + 1
   @duel = Duel.new(timetable.flight_day(@day_number))
   for seat in Seat.all { @lobby.announce_day(seat, @situation(seat)) }

@@ -1,0 +1,78 @@
+// Who may take a seat or change its plan, for every event in the room. Nothing calls these
+// functions. Each just handles an event, and its claims say what can come of that.
+part of room
+
+// Whether the planner quits, or has been away too long when somebody tries to join.
+spec fn Room.gives_up(
+  self,
+  seat: Seat,
+  client: ClientId,
+  event: Event,
+  now: MonotonicTime,
+) -> Bool {
+  (event is :command(:quit) and @lobby.seats(client, seat))
+    or (event is :command(:join(_)) and @lobby.is_free(seat, now))
+}
+
+// Rule 4.
+pub fn only_its_planner_edits_a_plan(
+  edit room: Room,
+  seat: Seat,
+  client: ClientId,
+  event: Event,
+  now: MonotonicTime,
+  key: Str,
+) {
+  proved require room.is_idle()
+  spec before = old room
+  spec is_own_edit = event is :command(:play(_))
+    and before.lobby.seats(client, seat)
+    and not before.duel.has_committed(seat)
+
+  // Until the reveal, a plan changes only by its planner's move before committing, or is discarded
+  // when that planner gives up the seat.
+  claim if not before.duel.is_revealed() {
+    room.duel.has_same_side(before.duel, seat)
+      or is_own_edit
+      or (before.gives_up(seat, client, event, now) and room.duel.is_blank(seat))
+  }
+
+  // After the reveal, the duel stays as it is until the next day's replaces it.
+  claim if before.duel.is_revealed() {
+    identical(room.duel, before.duel)
+      or (room.day_number == before.day_number % 9999 + 1 and room.duel.is_blank(seat))
+  }
+
+  _ = room.handle(client, event, now, () => key)
+}
+
+pub fn only_its_key_opens_a_seat(
+  edit room: Room,
+  seat: Seat,
+  client: ClientId,
+  event: Event,
+  now: MonotonicTime,
+  key: Str,
+) {
+  proved require room.is_idle()
+  spec before = old room
+
+  // A planner keeps the seat and its key, short of giving it up.
+  claim before.gives_up(seat, client, event, now)
+    or room.lobby.key_at(seat) == before.lobby.key_at(seat)
+
+  // A client gets a seat only with its key, or by joining a free one, which has nothing to read.
+  claim every seated: ClientId {
+    if room.lobby.seats(seated, seat) and not before.lobby.seats(seated, seat) {
+      seated == client and match event {
+        :command(:resume(given)) => before.lobby.key_at(seat) == given
+        :command(:join(_)) => before.lobby.is_free(seat, now)
+          and room.lobby.has_newcomer(seat, client, key)
+          and room.duel.is_blank(seat)
+        else => false
+      }
+    }
+  }
+
+  _ = room.handle(client, event, now, () => key)
+}
