@@ -105,6 +105,7 @@ pub spec fn Lobby.is_free(self, seat: Seat, now: MonotonicTime) -> Bool {
 
 pub spec fn Lobby.has_same_holder(self, other: Lobby, seat: Seat) -> Bool {
   @key_at(seat) == other.key_at(seat)
+    and @name_at(seat) == other.name_at(seat)
     and @planners[Int(seat)]?.presence == other.planners[Int(seat)]?.presence
 }
 
@@ -112,6 +113,7 @@ pub spec fn Lobby.has_newcomer(self, seat: Seat, client: ClientId, key: Str) -> 
   @seats(client, seat) and @key_at(seat) == key and @result_at(seat) is none
 }
 
+pub spec fn Lobby.name_at(self, seat: Seat) -> Text? { @planners[Int(seat)]?.name }
 pub spec fn Lobby.key_at(self, seat: Seat) -> Text? { @planners[Int(seat)]?.key }
 pub spec fn Lobby.result_at(self, seat: Seat) -> Text? { @planners[Int(seat)]?.last_result }
 
@@ -182,19 +184,40 @@ pub fn Lobby.vacate(edit self, seat: Seat) {
   @tell(seat.rival(), "* {planner.name} has left, and the seat is open")
 }
 
-pub fn Lobby.describe_rival(self, seat: Seat, has_committed: Bool) -> Text {
-  match @occupant(seat.rival()) {
+// Claims use this, since they can't call `vacate`.
+pub fn Lobby.vacated(take self, seat: Seat) -> Lobby {
+  @vacate(seat)
+  self
+}
+
+pub fn Lobby.describe_day(
+  self,
+  seat: Seat,
+  day_number: Int,
+  leg_count: Int,
+  has_committed: Bool,
+  has_rival_committed: Bool,
+) -> Text {
+  if has_committed and has_rival_committed {
+    return "Day {day_number} is over. Type result or again."
+  }
+
+  rival = match @occupant(seat.rival()) {
     none => "You have no rival yet."
-    some(planner) if has_committed => "Your rival, {planner.name}, has committed."
+    some(planner) if has_rival_committed => "Your rival, {planner.name}, has committed."
     some(planner) if planner.client() is none => "Your rival, {planner.name}, is away."
     some(planner) => "Your rival is {planner.name}."
   }
+
+  next = if has_committed { "You have committed." } else { "Type legs to start." }
+  "Day {day_number} has {leg_count} legs. {rival} {next}"
 }
 
 // After the reveal
 
 pub fn Lobby.announce_result(edit self, seat: Seat, board: Str) {
   require @is_taken(seat)
+  claim @result_at(seat) == board and @result_at(seat.rival()) == (old self).result_at(seat.rival())
 
   @tell(seat, "{board}\nType again to play the next day.")
   @planner(seat).last_result = board

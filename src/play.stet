@@ -16,7 +16,7 @@ pub fn respond(edit duel: Duel, seat: Seat, move: Move) -> Text {
 }
 
 // All that goes into a reply.
-type Reply =
+pub type Reply =
   | legs(Plan)
   | whole_plan(Plan)
   | pairing(Plan, Letter)
@@ -57,7 +57,7 @@ fn own_plan(duel: Duel, seat: Seat) -> Plan {
   }
 }
 
-fn reply_text(reply: Reply) -> Text {
+pub fn reply_text(reply: Reply) -> Text {
   match reply {
     :legs(plan) => screens.timetable(plan)
     :whole_plan(plan) => screens.plan_report(plan)
@@ -86,10 +86,10 @@ pub fn reply_ignores_rival(
   proof_only(identical(reply, other_reply) and one.looks_the_same(other, seat))
 }
 
-data Outcome { plan: Plan, is_committed: Bool, reply: Reply }
+pub data Outcome { plan: Plan, is_committed: Bool, reply: Reply }
 
 // What a move has to do. It isn't given the rival's plan.
-spec fn outcome(plan: Plan, is_committed: Bool, move: Move) -> Outcome {
+pub spec fn outcome(plan: Plan, is_committed: Bool, move: Move) -> Outcome {
   opaque
   match move {
     :show_legs => Outcome { plan, is_committed, reply: :legs(plan) }

@@ -1,13 +1,14 @@
 // The room where the duel is played. It joins the lobby to the duel, and answers each client's
 // lines. It knows nothing of sockets, and is given the time and its random keys.
-part proofs/seats, proofs/secrecy
+part proofs/results, proofs/seats, proofs/secrecy
 
 import ./command { Command, Move, Name, ParseError }
 import ./duel { Duel, Seat }
 import ./help
 import ./lobby { ClientId, Lobby, Output }
-import ./plan { is_all_legal }
+import ./plan { Plan, is_all_legal }
 import ./play
+import ./score { penalty }
 import ./scoreboard
 import ./timetable { DayNumber, day_count }
 
@@ -99,12 +100,6 @@ fn Room.obey(
 
 fn Room.join(edit self, client: ClientId, name: Name, now: MonotonicTime, key: Str) {
   proved require not @lobby.seats(client, :first) and not @lobby.seats(client, :second)
-  claim every each: Seat {
-    @lobby.has_same_holder(old @lobby, each)
-      or ((old @lobby).is_free(each, now)
-        and (not @lobby.is_taken(each)
-          or (@lobby.has_newcomer(each, client, key) and @duel.is_blank(each))))
-  }
 
   // A seat's hold only matters once somebody wants to sit down, so it needs no timer.
   if @lobby.is_overdue(:first, now) { @vacate(:first) }
@@ -118,6 +113,13 @@ fn Room.join(edit self, client: ClientId, name: Name, now: MonotonicTime, key: S
 
 fn Room.vacate(edit self, seat: Seat) {
   claim not @lobby.is_taken(seat) and @lobby.has_same_holder(old @lobby, seat.rival())
+  claim if not (old @duel).is_revealed() {
+    identical(@lobby, (old @lobby).vacated(seat))
+      and @day_number == old @day_number
+      and @duel.has_same_side(old @duel, seat.rival())
+      and identical(@duel.plan_at(seat), Plan.new(@duel.day))
+      and not @duel.has_committed(seat)
+  }
 
   @duel.vacate(seat)
   @lobby.vacate(seat)
@@ -130,7 +132,6 @@ fn Room.vacate(edit self, seat: Seat) {
 
 fn Room.play(edit self, seat: Seat, move: Move) {
   require @lobby.is_taken(seat)
-  claim every each: Seat { @lobby.has_same_holder(old @lobby, each) }
 
   had_committed = @duel.has_committed(seat)
   @lobby.tell(seat, play.respond(edit @duel, seat, move))
@@ -146,6 +147,10 @@ fn Room.announce_result(edit self, seat: Seat) {
   proved require not @duel.is_revealed() or (@lobby.is_taken(:first) and @lobby.is_taken(:second))
   claim identical(@duel, old @duel)
   claim if not @duel.is_revealed() { identical(self, old self) }
+  claim if @duel.is_revealed() { @has_verdict(seat) }
+  claim (old @lobby).outputs.is_prefix_of(@lobby.outputs)
+  claim @lobby.result_at(seat.rival()) == (old @lobby).result_at(seat.rival())
+  claim every each: Seat { @lobby.has_same_holder(old @lobby, each) }
 
   :revealed(mine, theirs) = @duel.view(seat) else return
   board = scoreboard.render(@lobby.name(seat), mine, @lobby.name(seat.rival()), theirs)
@@ -160,6 +165,7 @@ fn Room.ask_for_next_day(edit self, seat: Seat) {
 }
 
 fn Room.start_next_day(edit self) {
+  claim @day_number == (old @day_number) % day_count + 1 and not @duel.is_revealed()
   claim every each: Seat {
     @duel.is_blank(each)
       and @lobby.has_same_holder(old @lobby, each)
@@ -172,9 +178,11 @@ fn Room.start_next_day(edit self) {
 }
 
 fn Room.situation(self, seat: Seat) -> Text {
-  if @duel.is_revealed() { return "Day {@day_number} is over. Type result or again." }
-
-  rival = @lobby.describe_rival(seat, @duel.has_committed(seat.rival()))
-  next = if @duel.has_committed(seat) { "You have committed." } else { "Type legs to start." }
-  "Day {@day_number} has {@duel.day.legs.size()} legs. {rival} {next}"
+  @lobby.describe_day(
+    seat,
+    @day_number,
+    @duel.day.legs.size(),
+    @duel.has_committed(seat),
+    @duel.has_committed(seat.rival()),
+  )
 }

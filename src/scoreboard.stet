@@ -31,6 +31,7 @@ pub spec fn ends_with_verdict(
   right_name: Str,
   right: Int,
 ) -> Bool {
+  opaque
   if left == right {
     return board.ends_with("\nIt's a draw, with {left} penalty points each.")
   }
