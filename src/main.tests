@@ -194,6 +194,51 @@ test "a planner who loses the connection gets the plan back, and nobody else doe
   })
 }
 
+test "each join gets a new key, and only the whole of a current one opens its seat" with scenarios {
+  with_server(() => {
+    old_resume = resume_line(join("ann"))
+    _ = send_last("ann", "quit\n")
+    resumes = [resume_line(join("ann2")), resume_line(join("bo"))]
+    expect Set.of(resumes[..] + [old_resume]).size == 3
+    expect resumes.all(line => line.size == "resume \n".size + 32)
+
+    whole = resumes[0].trim_end()
+    for at, line in [old_resume, "{whole[..whole.size - 1]}\n", "{whole}0\n"] {
+      connect("thief{at}")
+      expect send_last("thief{at}", line) == "error: no seat has that key\n"
+    }
+
+    connect("laptop")
+    expect send("laptop", resumes[1]).starts_with("Welcome back, bo.")
+  })
+}
+
+test "of three clients who resume one seat at once, one keeps it and its plan" with scenarios {
+  with_server(() => {
+    resume = resume_line(join("ann"))
+    _ = send("ann", "add A 1 3 9\n")
+    names = ["laptop", "phone", "desk"]
+    for name in names { connect(name) }
+    replies = simulate(only: [], () => tasks.map(names, name => write_bytes(name, resume, 1s)))
+    expect replies.all(reply => reply.bytes().starts_with("Welcome back, ann."))
+    plans = (names[..] + ["ann"]).map(name => send(name, "plan\n"))
+    expect plans.count(reply => reply.contains("Pairing A is accepted.")) == 1
+  })
+}
+
+test "a planner who is dropped for not reading keeps the seat and the plan" with scenarios {
+  with_server(() => {
+    resume = resume_line(join("ann"))
+    _ = join("bo")
+    _ = send("ann", "add A 1 3 9\n")
+    _ = write_bytes("ann", "help\n".repeat(5000), 0s)
+    expect receive("bo") == "* ann is away, and has 10 minutes to come back\n"
+
+    connect("laptop")
+    expect send("laptop", "{resume}plan\n").contains("Pairing A is accepted.")
+  })
+}
+
 test "a key moves the seat away from a connection that's still open" with scenarios {
   with_server(() => {
     resume = resume_line(join("ann"))

@@ -103,12 +103,19 @@ fn play(steps: [Step]) -> Game {
   game
 }
 
+fn longest_hex_run(text: Str) -> Int {
+  text.bytes.split_where(byte => byte.to_digit(16) is none).map(run => run.size).max() else 0
+}
+
 // Ann starts with accepted pairings and a draft. Returns all that the others were sent.
 fn expect_no_leak(first: Person, second: Person, script: [Step]) -> Text {
   var steps: List<Step> = [(first, :join), (second, :join)]
   for move in [Move.add_trip, :add_other, :add_draft] { steps.push((:ann, :move(move))) }
   game = play(steps + script)
   expect play(game.public_steps).seen == game.seen
+
+  // A leaked key might be the same in both games, so look for anything that's shaped like one.
+  for (_, text) in game.seen { expect longest_hex_run(text) < 8 }
   game.seen.map(((_, text)) => text).join("")
 }
 
