@@ -1,7 +1,8 @@
-// Compares acceptance and scoring with a plain model, which calls none of the game's rules.
+// Compares edits, acceptance and scoring with a plain model, which calls none of the game's rules.
 import random { Rng }
 import ./day { Leg }
-import ./samples { plan_of }
+import ./plan { Change }
+import ./samples { adding, pairing_of, plan_of, small_day }
 import ./score
 import ./timetable { DayNumber, flight_day }
 
@@ -68,5 +69,59 @@ test "acceptance and scores agree with the model" (day_number: DayNumber, seed: 
       accepted.push(pairing)
       expect score.score(plan_of(day, accepted)).points() == penalty(legs, accepted)
     }
+  }
+}
+
+// The small day has legs 1 to 6, so these often meet, and are sometimes wrong.
+type Number = Int where -7 <= it <= 7
+type Numbers = List<Number> where 1 <= it.size <= 3
+type Edit = add(Numbers) | remove(Numbers) | move(Number, position: Number) | clear
+
+// Returns none if the edit has to be refused.
+fn edited(pairing: [Int], step: Edit) -> List<Int>? {
+  var legs = copy pairing
+  match step {
+    :add(numbers) => for number in numbers {
+      if not 1 <= number.abs() <= 6 { return none }
+      legs = legs.map(each => if each == -number { number } else { each })
+      legs.push_unique(number)
+    }
+    :remove(numbers) => for number in numbers {
+      if not (legs.has(number) or legs.has(-number)) { return none }
+      legs.retain(each => each.abs() != number.abs())
+    }
+    :move(number, position) => {
+      moved = try pairing.first_where(each => each.abs() == number.abs())
+      if not 1 <= position <= legs.size { return none }
+      others = legs.filter(each => each != moved)
+      legs = others[..position - 1] + [moved] + others[position - 1..]
+    }
+    :clear => legs = []
+  }
+
+  legs
+}
+
+fn change_of(step: Edit) -> Change {
+  match step {
+    :add(numbers) => adding(numbers.map(number => Int(number)))
+    :remove(numbers) => :remove(numbers.map(number => number.abs()))
+    :move(number, position) => :move(number.abs(), position)
+    :clear => :clear
+  }
+}
+
+test "edits agree with the model" (steps: List<Edit>) {
+  day = small_day()
+  var model: List<Int> = [5, -1, 3, 4], plan = plan_of(day, [model])
+  for step in steps {
+    if edited(model, step) is some(next) {
+      plan.apply(0, change_of(step))
+      model = next
+    } else {
+      expect plan.apply(0, change_of(step)) fails _
+    }
+
+    expect plan.pairings[0] == pairing_of(day, model)
   }
 }

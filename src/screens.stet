@@ -1,7 +1,7 @@
 // The text that planners read. No text here ends in a newline.
 import ./day { Airport, Day, Leg }
 import ./duty { Duty, DutyRule, duty_of }
-import ./pairing { Fault, Pairing, Step, min_turn_minutes }
+import ./pairing { Fault, Pairing, Step, is_legal, min_turn_minutes }
 import ./plan { ChangeError, Letter, Plan, letter_count }
 import ./score { crews_flying, uncovered_legs }
 
@@ -50,18 +50,27 @@ pub fn timetable(plan: Plan) -> Text {
 
 // Shows one pairing, with the result of checking it.
 pub fn pairing_report(plan: Plan, letter: Letter) -> Text {
+  // The planner is told that a pairing is accepted exactly when it meets the rule.
+  spec steps = plan.pairings[letter].steps
+  claim if steps.size > 0 {
+    if is_legal(steps, plan.day) {
+      result.starts_with("Pairing {letter_name(letter)} is accepted.")
+    } else {
+      result.starts_with("Pairing {letter_name(letter)} is a draft, and not accepted.")
+    }
+  }
+
   pairing = plan.pairings[letter]
   if pairing.steps.is_empty() { return "Pairing {letter_name(letter)} is empty." }
 
   faults = pairing.faults(plan.day)
   duty = duty_of(pairing, plan.day)
   verdict = if faults.is_empty() { "accepted" } else { "a draft, and not accepted" }
-  var lines: List<Text> = ["Pairing {letter_name(letter)} is {verdict}."]
-  lines.append(step_lines(pairing, plan.day))
+  var lines = step_lines(pairing, plan.day)
   lines.push("      {DutyRule.all.map(rule => describe(rule, duty.amount(rule))).join(", ")}")
   for fault in faults { lines.push("   !  {fault_text(fault, pairing, plan.day)}") }
   lines.append(penalty_lines(plan, letter))
-  lines.join("\n")
+  "Pairing {letter_name(letter)} is {verdict}.\n{lines.join("\n")}"
 }
 
 fn fault_text(fault: Fault, pairing: Pairing, day: Day) -> Text {

@@ -14,6 +14,20 @@ spec fn Room.gives_up(
     or (event is :command(:join(_)) and @lobby.is_free(seat, now))
 }
 
+// No client can keep the room busy forever.
+pub fn every_event_ends(
+  edit room: Room,
+  client: ClientId,
+  event: Event,
+  now: MonotonicTime,
+  key: Str,
+) {
+  proved require room.is_idle()
+  claim terminates
+
+  _ = room.handle(client, event, now, () => key)
+}
+
 // Rule 4.
 pub fn only_its_planner_edits_a_plan(
   edit room: Room,
