@@ -33,6 +33,7 @@ fn round_trip(edit rng: Rng, base: Airport) -> List<Leg> {
   var legs = List<Leg>(), from = base, departs = minutes_between(edit rng, 5 * 60, 11 * 60)
   leg_count = rng.between(3, 4)
   for number in 1..=leg_count {
+    // A trip starts by 11:00, and a turn takes an hour at most, so four legs end before midnight.
     invariant departs <= 11 * 60 + (number - 1) * (longest_flight + 60)
 
     to = if number == leg_count { base } else { airport_except(edit rng, [from, base]) }

@@ -1,10 +1,12 @@
-// Why the deadheads that `score` counts leg by leg are those that `deadhead_count` describes.
+// Why the deadheads that `score` counts leg by leg are those that `deadhead_count` describes,
+// and why no count is too large for its type.
 part of score
 
 spec fn flies(steps: [Step], leg: Id<Leg>) -> Bool {
   steps.any(step => step.leg == leg and step.role is :flying)
 }
 
+// The flying steps can be added up pairing by pairing, or leg by leg, with the same total.
 proof fn deadheads_add_up(plan: Plan) {
   require is_all_legal(plan)
   claim deadhead_count(plan)
@@ -71,6 +73,8 @@ proof fn each_flown_once(steps: [Step], ids: [Id<Leg>]) {
   if steps.last() is some(last) and ids.find(last.leg) is some(at) {
     before = steps[..steps.size - 1]
     each_flown_once(before, ids)
+
+    // The last step adds a crew to its own leg, and to no other.
     sum_differs_at(ids, at, leg => Int(flies(steps, leg)), leg => Int(flies(before, leg)))
   }
 }
@@ -80,20 +84,7 @@ proof fn nobody_rides(plan: Plan) {
   claim plan.pairings.sum(pairing => pairing.steps.count(step => step.role is :deadhead)) == 0
   claim plan.day.legs.ids().sum(leg => max(crews_flying(plan, leg) - 1, 0)) == 0
 
-  prove every pairing in plan.pairings { pairing.steps.count(step => step.role is :deadhead) == 0 }
-  prove every leg in plan.day.legs.ids() { crews_flying(plan, leg) <= 1 } by {
-    one_crew_at_most(plan.pairings, leg)
-  }
-}
-
-proof fn one_crew_at_most(pairings: [Pairing], leg: Id<Leg>) {
-  require every later in 0..pairings.size {
-    every earlier in 0..later {
-      not (flies(pairings[earlier].steps, leg) and flies(pairings[later].steps, leg))
-    }
-  }
-
-  claim pairings.count(pairing => flies(pairing.steps, leg)) <= 1
+  prove every leg in plan.day.legs.ids() { crews_flying(plan, leg) <= 1 }
 }
 
 proof fn counts_are_small(plan: Plan) {
