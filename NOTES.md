@@ -22,7 +22,10 @@
    about mine.
 4. Once I have committed, nobody can edit my plan, and after the reveal neither plan can change.
 5. Each uncovered leg costs me exactly once, however many pairings I built. Each deadhead and each
-   breach of the duty rules costs me too, and nothing else does.
+   breach of the duty rules costs me too, and nothing else does. The lower penalty wins.
+6. Nobody gets my seat without my key, unless I quit or stay away for 10 minutes, and whoever gets it
+   then doesn't get my plan.
+7. Nothing that a client sends can stop the server, which would lose both plans.
 
 ## Other rules
 - A planner can start planning before a rival joins.

@@ -56,26 +56,47 @@ doesn't cover the leg. Most days have no perfect plan.
 
 ## What's proved, and what's only tested
 
-Proved:
+The proofs are about the *room*, which is given each client's commands and says what to send to whom.
+They stop at the sockets, and at the reading of a line into a command. The claims about the room as a
+whole are in src/proofs/.
+
+Proved, of pairings and plans:
 - Both plans in a duel are for the same legs, and no edit leaves a pairing with a leg that isn't one
   of them.
-- The check on a pairing finds no fault exactly when it meets the rule above, and the legs of such a
+- A pairing is reported as accepted exactly when it meets the rule above, and the legs of such a
   pairing never overlap. An uncommitted plan can be committed exactly when all its pairings pass, and
   only such plans are scored.
-- The count of uncovered legs is the number of the day's legs that no crew flies, so each counts once,
-  however many pairings there are. The penalty is the three counts at the prices above.
-- The duel gives out the rival's plan only when both have committed. The reply to `legs`, `plan`, an
-  edit or `commit` is the same whatever the rival's plan holds.
-- An edit changes only the pairing that it names, in the planner's own plan, and a refused one changes
-  nothing. Every edit of a committed plan is refused, and a revealed duel never changes.
-- Giving up a seat before the reveal leaves an empty plan there.
+- A seated planner's edit or commit is made in their own plan, and answered to them. An edit changes
+  only the pairing that it names, and a refused one changes nothing.
+- Until the reveal, a plan changes only by its planner's moves before committing, or is discarded when
+  they give up the seat. After it, neither plan changes until the next day's duel replaces them.
+
+Proved, of secrecy and seats:
+- Until both have committed, nothing that the room sends to anyone else depends on what your plan
+  holds, or on which edits you made or how many. That covers replies, refusals and news, whoever
+  connects, joins, drops, resumes or quits. Your rival does learn when you commit. The proof says
+  nothing of how long a reply takes.
+- A client gets a seat only by giving its key, or by joining one that's open or whose planner has been
+  away for 10 minutes. A newcomer finds an empty plan, and no earlier result.
+
+Proved, of scoring:
+- Each leg that no crew flies counts once, however many pairings there are. Deadheads and breaches are
+  counted as the rules above say, and the penalty is those three counts at the prices above.
+- At the reveal, the result that's kept for each planner ends with the right verdict: the name of the
+  planner with the lower penalty, or a draw, and the penalties.
+
+Proved, of the whole server:
+- It never panics, whatever clients send, so no check at run time can stop it. The room also finishes
+  answering every command. These don't cover running out of memory, and they rely on the claims of
+  Stet's own libraries.
 
 Only tested:
-- Counting deadheads and duty breaches, which is compared with a plain model, and naming the winner.
-- Reading commands, what each edit does to its pairing, and the wording of replies.
-- Seats and keys: that a command acts for its sender's seat, that its reply goes only to the sender,
-  and that news about the rival says nothing of their pairings.
-- Making up the days (all 9,999 are tried), and coping with slow, silent or flooding clients.
-
-A few assumptions are checked at run time, such as that a seat that has just played is taken. If one
-failed, the server would stop.
+- The sockets: that a line is credited to the client that sent it, that each text goes to the client
+  that the room named, and coping with slow, silent or flooding clients. Games are played twice on the
+  whole server, with and without one planner's edits, and the others have to get the same bytes.
+- That each key is new, and is sent only to its planner. Whoever has a key can read that seat's plan.
+- That a valid `join`, `resume` or `again` is granted, and that the result is sent at the reveal.
+- Reading commands, what each edit does to its pairing, and when one is refused. Edits are compared
+  with a plain model.
+- The rest of the wording, including the plans and counts that the result shows above its verdict.
+- What's in the made-up days. All 9,999 are tried.

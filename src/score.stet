@@ -32,9 +32,7 @@ pub fn score(plan: Plan) -> Score {
   proved require is_all_legal(plan)
   claim result.uncovered == uncovered_count(plan)
   claim result.deadheads == deadhead_count(plan)
-
   claim result.breaches == total_breaches(plan)
-
   claim result.points() == penalty(plan)
 
   // However many pairings there are, a plan never leaves more uncovered than the day has.
