@@ -276,6 +276,18 @@ test "a crowd of silent clients pushes out its oldest, and never a planner" with
   })
 }
 
+// These commands get more replies than a simulated connection holds, so some wait in the server.
+fn backlog() -> Text { "help\n".repeat(100) }
+
+test "clients who quit without reading their replies don't keep a planner out" with scenarios {
+  with_server(() => {
+    resume = resume_line(join("ann"))
+    close("ann")
+    for i in 0..130 { _ = write_bytes("visitor{i}", "{backlog()}quit\n", 0s) }
+    expect send("ann", resume).contains("Welcome back, ann.")
+  })
+}
+
 test "the next day starts when both have asked for it, with empty plans" with scenarios {
   with_server(() => {
     seat_both()
