@@ -288,6 +288,34 @@ test "clients who quit without reading their replies don't keep a planner out" w
   })
 }
 
+// The last thing that a client sends, before it goes silent and stops reading.
+table LastWords | line: Str {
+  nothing       | ""
+  half_a_line   | "join"
+  quit          | "quit\n"
+  join_and_quit | "join cy\nquit\n"
+  wrong_key     | "resume 0\n"
+  http          | "GET / HTTP/1.1\n"
+}
+
+data Stranger { has_backlog: Bool, last_words: LastWords }
+type Strangers = List<Stranger> where 1 <= it.size <= 3
+
+test "whatever a crowd does, a planner gets back in at once" (kinds: Strangers) with scenarios {
+  with_server(() => {
+    resume = resume_line(join("ann"))
+    _ = send("ann", "add A 1 3 9\n")
+    close("ann")
+    for i in 0..140 {
+      kind = kinds[i % kinds.size]
+      commands = if kind.has_backlog { backlog() } else { "" }
+      _ = write_bytes("visitor{i}", "{commands}{kind.last_words.line}", 0s)
+    }
+
+    expect send("ann", "{resume}plan\n").contains("Pairing A is accepted.")
+  })
+}
+
 test "the next day starts when both have asked for it, with empty plans" with scenarios {
   with_server(() => {
     seat_both()
