@@ -44,3 +44,5 @@
   looks like an HTTP request. So is one that's over 1 MiB behind in reading, or takes nothing for 30
   seconds while replies wait.
 - At most 32 clients can be connected without a seat. One more closes the oldest.
+- A client whose connection is being closed can still read its last replies, unless 64 later ones are
+  being closed too. So a crowd can't use up the connections.

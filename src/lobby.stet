@@ -5,7 +5,7 @@ import ./command { Name }
 import ./duel { Seat }
 
 const seat_hold_minutes = 10
-const max_visitors = 32
+pub const max_visitors = 32
 
 pub type ClientId = distinct Int
 

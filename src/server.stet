@@ -5,15 +5,17 @@ import conns { Conns }
 import net
 import streams { LineReader }
 import tasks
-import ./lobby { ClientId, Output }
+import ./lobby { ClientId, Output, max_visitors }
 import ./room { Event, Room }
 
 const max_line_size = 1024
+const max_closing = 64
 const goodbye_timeout = 2s
 
 const limits = conns.Limits {
   max_unsent_bytes: 1 << 20,
-  max_connections: 128,
+  // Both planners, the visitors and the closing connections always leave room for a new client.
+  max_connections: 2 + max_visitors + max_closing + 1,
   idle_timeout: 1h,  // A planner may think for a long time.
   write_timeout: 30s,
 }
@@ -23,6 +25,9 @@ type Server {
   connections: Conns<ClientId> = Conns.new(limits),
   // A client has a reader for exactly as long as the room knows it.
   readers: Map<ClientId, LineReader> = Map(),
+  // Connections that the room is done with, but that may still be reading its last words, oldest
+  // first.
+  closing: List<ClientId> = [],
   undelivered: Deque<Output> = Deque(),
   accepted_count: Int = 0,
 }
@@ -102,8 +107,16 @@ fn Server.send(edit self, client: ClientId, text: Str) {
 
 fn Server.hang_up(edit self, client: ClientId) {
   if @readers.swap_remove(client) is none { return }
-  @connections.close(client)
+  @close(client)
   @tell_room(client, :disconnect)
+}
+
+// A connection stays open until its client has read everything, which a client can drag out.
+fn Server.close(edit self, client: ClientId) {
+  @connections.close(client)
+  @closing.push(client)
+  @closing.retain(each => @connections.has(each))
+  if @closing.size > max_closing { @connections.abort(@closing.remove(0)) }
 }
 
 fn Server.say_goodbye(edit self) {
