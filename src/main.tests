@@ -239,6 +239,15 @@ test "a planner who is dropped for not reading keeps the seat and the plan" with
   })
 }
 
+test "a planner who sends a long script, and reads its replies, isn't dropped" with scenarios {
+  with_server(() => {
+    script = "join ann\nadd A 8 15 21 23\n{"move A 8 4\nmove A 8 1\n".repeat(2500)}commit\n"
+    replies = send("ann", script)
+    expect replies.count("Pairing A is") == 5001
+    expect replies.ends_with("Your plan is committed.\n")
+  })
+}
+
 test "a key moves the seat away from a connection that's still open" with scenarios {
   with_server(() => {
     resume = resume_line(join("ann"))
