@@ -248,6 +248,37 @@ test "a planner who sends a long script, and reads its replies, isn't dropped" w
   })
 }
 
+type Request = plan | legs | help | commit | typo
+type Repeats = Int where 1 <= it <= 30
+type Requests = List<(Request, Repeats)> where it.size <= 3
+
+// Returns the replies to a planner who sends these pieces in turn. The plan has every leg in every
+// pairing, so that a few commands get over a megabyte of replies.
+fn replies_to(pieces: [Text]) -> Text {
+  var replies = ""
+  with_server(() => {
+    _ = join("ann")
+    all_legs = screens.spaced(List.filled_by(23, at => 23 - at))
+    for letter in 0..26 {
+      _ = send("ann", "add {screens.letter_name(letter)} {all_legs}\n")
+    }
+
+    for piece in pieces { replies.add(send("ann", piece)) }
+  })
+
+  replies
+}
+
+test "commands get the same replies, whether they're sent one by one or all at once" (
+  requests: Requests,
+  quits: Bool,
+) with scenarios {
+  var lines = List<Text>()
+  for (request, repeats) in requests { lines.append(List.filled(repeats, "{request.name}\n")) }
+  if quits { lines.push("quit\n") }
+  expect replies_to([lines.join("")]) == replies_to(lines)
+}
+
 test "a key moves the seat away from a connection that's still open" with scenarios {
   with_server(() => {
     resume = resume_line(join("ann"))
