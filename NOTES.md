@@ -41,8 +41,9 @@
 - The next day starts when every seated planner has typed `again`, or when a newcomer joins after the
   reveal. Day 1 follows day 9,999.
 - A connection is closed after an hour with no traffic, for a line of over 1 KB, or for a line that
-  looks like an HTTP request. So is one that's over 1 MiB behind in reading, or takes nothing for 30
-  seconds while replies wait.
+  looks like an HTTP request. So is one that takes nothing for 30 seconds while replies wait.
+- Commands can be sent without waiting for their replies. Once a client is 1 MiB behind in reading,
+  its commands wait until it has caught up. If news puts it 2 MiB behind, it's closed.
 - At most 32 clients can be connected without a seat. One more closes the oldest.
 - A client whose connection is being closed can still read its last replies, unless 64 later ones are
   being closed too. So a crowd can't use up the connections.

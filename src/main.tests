@@ -232,6 +232,9 @@ test "a planner who is dropped for not reading keeps the seat and the plan" with
     _ = join("bo")
     _ = send("ann", "add A 1 3 9\n")
     _ = write_bytes("ann", "help\n".repeat(5000), 0s)
+    wait(28s)
+    expect receive("bo") == ""
+    wait(2s)
     expect receive("bo") == "* ann is away, and has 10 minutes to come back\n"
 
     connect("laptop")

@@ -9,22 +9,31 @@ import ./lobby { ClientId, Output, max_visitors }
 import ./room { Event, Room }
 
 const max_line_size = 1024
+const max_unread_replies = 1 << 20  // in bytes
 const max_closing = 64
 const goodbye_timeout = 2s
 
 const limits = conns.Limits {
-  max_unsent_bytes: 1 << 20,
+  max_unsent_bytes: max_unread_replies,
   // Both planners, the visitors and the closing connections always leave room for a new client.
   max_connections: 2 + max_visitors + max_closing + 1,
   idle_timeout: 1h,  // A planner may think for a long time.
   write_timeout: 30s,
 }
 
+// What a client has sent that hasn't been answered yet.
+type Inbox {
+  reader: LineReader = LineReader.new_fail_fast(max_line_size),
+  bytes: List<u8> = [],
+  is_held: Bool = false,  // until the client has read its replies
+  has_ended: Bool = false,
+}
+
 type Server {
   room: Room,
   connections: Conns<ClientId> = Conns.new(limits),
-  // A client has a reader for exactly as long as the room knows it.
-  readers: Map<ClientId, LineReader> = Map(),
+  // A client has an inbox for exactly as long as the room knows it.
+  inboxes: Map<ClientId, Inbox> = Map(),
   // Connections that the room is done with, but that may still be reading its last words, oldest
   // first.
   closing: List<ClientId> = [],
@@ -49,9 +58,19 @@ pub fn serve(listener: net.ConnId, take room: Room) {
 fn Server.handle(edit self, take event: conns.Event<ClientId>) {
   match take event {
     :accepted(socket, _) => @accept(take socket)
-    :data(client, bytes) => @read(client, bytes)
-    :read_closed(client) | :closed(client, _) => @hang_up(client)
-    :writable(_) => {}  // A client whose buffer fills is dropped, so nothing waits for this.
+    :data(client, bytes) => {
+      if edit @inboxes.get(client) is some(inbox) { inbox.bytes.append(bytes) }
+      @answer(client)
+    }
+    :read_closed(client) => {
+      if edit @inboxes.get(client) is some(inbox) { inbox.has_ended = true }
+      @answer(client)
+    }
+    :writable(client) => {
+      @set_held(client, false)
+      @answer(client)
+    }
+    :closed(client, _) => @hang_up(client)
   }
 
   @deliver()
@@ -61,20 +80,24 @@ fn Server.accept(edit self, take socket: net.Conn) {
   @accepted_count +%= 1  // An id only has to differ from those in use, which `add` checks.
   client = ClientId(@accepted_count)
   if not @connections.add(client, take socket) { return }
-  @readers[client] = LineReader.new_fail_fast(max_line_size)
+  @inboxes[client] = Inbox {}
   @tell_room(client, :connect)
 }
 
-fn Server.read(edit self, client: ClientId, take bytes: List<u8>) {
+fn Server.answer(edit self, client: ClientId) {
   // Any line can end the connection, and then the lines after it are dropped.
-  while edit @readers.get(client) is some(reader) {
-    has_line = reader.next_from_buffer(edit bytes, ended: false) catch _ {
-      _ = @connections.send(client, "error: that line is too long\n")
+  while edit @inboxes.get(client) is some(inbox) and not inbox.is_held {
+    has_line = inbox.reader.next_from_buffer(edit inbox.bytes, ended: false) catch _ {
+      @send(client, "error: that line is too long")
       return @hang_up(client)
     }
 
-    if not has_line { return }
-    line = reader.line().utf8_lossy()
+    if not has_line {
+      if inbox.has_ended { @hang_up(client) }
+      return
+    }
+
+    line = inbox.reader.line().utf8_lossy()
 
     // A web page can make a browser post commands to this port.
     if line.contains(" HTTP/") { return @hang_up(client) }
@@ -98,15 +121,27 @@ fn Server.deliver(edit self) {
 }
 
 fn Server.send(edit self, client: ClientId, text: Str) {
-  if @connections.send(client, "{text}\n") is :full {
+  line = "{text}\n"
+  if @connections.send(client, line) is not :full { return }
+
+  // Nothing is written between waits, so even a fast reader can get this far behind.
+  @set_held(client, true)
+  if @connections.send(client, line) is :full {
     Log.line("dropped a client that wasn't reading its replies")
     @connections.abort(client)
     @hang_up(client)
   }
 }
 
+// A held client's commands wait, and it has extra room for the replies and news that are still due.
+fn Server.set_held(edit self, client: ClientId, is_held: Bool) {
+  if edit @inboxes.get(client) is some(inbox) { inbox.is_held = is_held }
+  @connections.pause(client, is_held)
+  @connections.set_max_unsent(client, max_unread_replies * if is_held { 2 } else { 1 })
+}
+
 fn Server.hang_up(edit self, client: ClientId) {
-  if @readers.swap_remove(client) is none { return }
+  if @inboxes.swap_remove(client) is none { return }
   @close(client)
   @tell_room(client, :disconnect)
 }
@@ -120,7 +155,7 @@ fn Server.close(edit self, client: ClientId) {
 }
 
 fn Server.say_goodbye(edit self) {
-  for client in @readers.keys() {
+  for client in @inboxes.keys() {
     @send(client, "* the server is shutting down")
     @connections.close(client)
   }

@@ -10,7 +10,7 @@ type Client { socket: net.Conn, lines: LineReader = LineReader.new_fail_fast(102
 
 // Sends commands, and reads replies up to the first line that has `expected` in it.
 fn Client.ask(edit self, commands: Str, expected: Str) {
-  @socket.add(commands)
+  if not commands.is_empty() { @socket.add(commands) }
   while tasks.limit_waits(20s, () => @socket.next_line(edit @lines)) {
     if @lines.line().contains(expected) { return }
   }
@@ -44,16 +44,15 @@ fn main() {
   ann.ask(for_every_pairing("add", all_legs) + "plan\n", "Uncovered legs: none")
   ann.ask("commit\n", "error: pairing A is a draft")
 
-  // A client that asks for far more than it reads is dropped, and the duel goes on.
+  // The duel goes on while a client asks for far more than it reads. That client has finished
+  // sending, and still gets every reply once it reads them.
   var flooder = Client { socket: net.connect("127.0.0.1", port) }
-  flooder.ask("help\n", "quit")
-  flooder.socket.add("help\n".repeat(200_000)) catch _ {}
-  ending = tasks.within(20s, () => {
-    while (flooder.socket.next() catch _ { none }) is not none {}
-  })
-
-  if ending is not :whole(_) { panic("the flooder wasn't dropped") }
+  flooder.socket.add("{"help\n".repeat(12_000)}plan\n")
+  Net.shutdown(flooder.socket)
   bo.ask("add A 1 3 9\ncommit\n", "Your plan is committed")
+  for _ in 0..12_000 { flooder.ask("", "give up your seat") }
+  flooder.ask("", "error: you need a seat first")
+  if tasks.limit_waits(20s, () => flooder.socket.next()) is not none { panic("it wasn't closed") }
 
   // 19 legs are uncovered, and 25 extra crews ride each of the other 4.
   ann.ask(
