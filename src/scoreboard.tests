@@ -40,3 +40,8 @@ test "a perfect plan costs nothing, and beats any other" {
   expect text.count("Every leg is covered") == 1
   expect text.ends_with("bo wins, with 0 penalty points to 130.")
 }
+
+test "a long note stays out of the other planner's column" {
+  text = board(List.filled(11, [1, 3]), [[1, 3], [4, 5]])
+  expect text.lines().any(line => line.contains("10 must ride") and line.ends_with(" Pairing B"))
+}
