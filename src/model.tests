@@ -1,9 +1,11 @@
 // Compares edits, acceptance and scoring with a plain model, which calls none of the game's rules.
+// The model's pairings also try the scoreboard's layout.
 import random { Rng }
 import ./day { Leg }
 import ./plan { Change }
 import ./samples { adding, pairing_of, plan_of, small_day }
 import ./score
+import ./scoreboard
 import ./timetable { DayNumber, flight_day }
 
 // A pairing is a list of leg numbers, and a negative one is a deadhead.
@@ -70,6 +72,32 @@ test "acceptance and scores agree with the model" (day_number: DayNumber, seed: 
       expect score.score(plan_of(day, accepted)).points() == penalty(legs, accepted)
     }
   }
+}
+
+// Returns up to 26 accepted pairings, of so few kinds that many crews share a leg.
+fn crowded_pairings(edit rng: Rng, legs: [Leg]) -> List<List<Int>> {
+  kinds = List.filled_by(30, _ => wander(edit rng, legs)).filter(each => is_accepted(legs, each))
+  List.filled_by(rng.below(27), _ => copy rng.choice(kinds.first_items(2))).filter_map(each => each)
+}
+
+// Returns what a board has in these columns, without its blank lines or its verdict.
+fn column(board: Str, from: Size, to: Size) -> List<Text> {
+  lines = board.lines()
+  lines[..lines.size - 1]
+    .map(line => copy line.pad_end(to)[from..to].trim_end())
+    .filter(line => not line.is_empty())
+}
+
+test "each plan keeps to its own half of an 80-column screen" (day_number: DayNumber, seed: u32) {
+  day = flight_day(day_number)
+  var rng = random.new(seed)
+  one = plan_of(day, crowded_pairings(edit rng, day.legs.values))
+  other = plan_of(day, crowded_pairings(edit rng, day.legs.values))
+  board = scoreboard.render("a".repeat(16), one, "b".repeat(16), other)
+  swapped = scoreboard.render("b".repeat(16), other, "a".repeat(16), one)
+  expect board.lines().all(line => line.size <= 80)
+  expect column(board, 39, 40).is_empty()
+  expect column(board, 0, 40) == column(swapped, 40, 80)
 }
 
 // The small day has legs 1 to 6, so these often meet, and are sometimes wrong.
