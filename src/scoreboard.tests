@@ -32,7 +32,7 @@ expect board([[1, 3, 4, 5]], [[1, 3], [4, 5], [-4, 6]]) == """
 expect board([[1, 3]], []).ends_with("ann wins, with 400 penalty points to 600.")
 expect board([[1, 3]], [[4, 5]]).ends_with("It's a draw, with 400 penalty points each.")
 
-expect board([[4, 5], [4, 6]], []).contains("2 crews on leg 4, so 1 must ride")
+expect board([[4, 5], [4, 6]], []).contains("2 crews on leg 4: 1 must ride")
 
 test "a perfect plan costs nothing, and beats any other" {
   day = Day.new([leg(:ord, :stl, 600, 700), leg(:stl, :ord, 730, 830)])

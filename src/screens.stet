@@ -116,9 +116,7 @@ pub fn penalty_lines(plan: Plan, letter: Letter) -> List<Text> {
   for step in pairing.steps {
     crews = crews_flying(plan, step.leg)
     if step.role is :flying and crews > 1 {
-      lines.push(
-        "   !  {crews} crews on leg {plan.day.number_of(step.leg)}, so {crews - 1} must ride"
-      )
+      lines.push("   !  {crews} crews on leg {plan.day.number_of(step.leg)}: {crews - 1} must ride")
     }
   }
 

@@ -19,8 +19,8 @@ expect plan_report(plan_of(small_day(), [[1, 3, -4, 5], [], [4, 1], [3]])) == ""
     d4  ORD 09:00 - ATL 11:00
      5  ATL 14:00 - ORD 16:00
         10h00 on duty, 4h00 flying, 3 legs flown
-     !  2 crews on leg 1, so 1 must ride
-     !  2 crews on leg 3, so 1 must ride
+     !  2 crews on leg 1: 1 must ride
+     !  2 crews on leg 3: 1 must ride
      !  breach: over 9h00 on duty
   Pairing C is a draft, and not accepted.
      4  ORD 09:00 - ATL 11:00
@@ -29,11 +29,11 @@ expect plan_report(plan_of(small_day(), [[1, 3, -4, 5], [], [4, 1], [3]])) == ""
      !  leg 1 leaves ORD, but leg 4 lands at ATL
      !  leg 1 leaves at 06:00, but after leg 4 the crew is ready at 11:30
      !  it ends at STL, and has to get back to ORD
-     !  2 crews on leg 1, so 1 must ride
+     !  2 crews on leg 1: 1 must ride
   Pairing D is a draft, and not accepted.
      3  STL 07:30 - ORD 08:30
         1h00 on duty, 1h00 flying, 1 leg flown
      !  it starts at STL, which isn't a crew base
-     !  2 crews on leg 3, so 1 must ride
+     !  2 crews on leg 3: 1 must ride
   Uncovered legs: 2 6
   """
