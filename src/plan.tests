@@ -22,6 +22,12 @@ test "legs can be moved either way, removed and cleared" {
   expect plan.has(0, [])
 }
 
+test "a leg that's named twice is removed once" {
+  var plan = plan_of(small_day(), [[1, 3]])
+  plan.apply(0, :remove([3, 3]))
+  expect plan.has(0, [1])
+}
+
 test "an edit that's refused says why, and none of it is made" {
   var plan = plan_of(small_day(), [[1, 3]])
   expect plan.apply(0, adding([4, 7])) fails :no_such_leg(7)
