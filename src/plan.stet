@@ -32,6 +32,21 @@ pub fn Plan.apply(edit self, letter: Letter, change: Change) fails ChangeError {
     other == letter or @pairings[other] == (old @pairings)[other]
   }
 
+  // A planner can make any edit whose legs and position exist.
+  spec before = old self
+  claim succeeds == match change {
+    :add(picks) => every pick in picks { before.day_has(pick.number) }
+    :remove(numbers) => every number in numbers { before.pairing_has(letter, number) }
+    :move(number, position) =>
+      before.pairing_has(letter, number) and 1 <= position <= before.pairings[letter].steps.size
+    :clear => true
+  }
+
+  // The reason for a refusal is true.
+  claim if fails :no_such_leg(number) { not before.day_has(number) }
+  claim if fails :not_in_pairing(number) { not before.pairing_has(letter, number) }
+  claim if fails :no_such_position(last) { last == before.pairings[letter].steps.size }
+
   var pairing = copy @pairings[letter]  // so that a change that fails partway leaves no trace
   match change {
     :add(picks) => for pick in picks { add(edit pairing, @day, pick) }
@@ -41,6 +56,12 @@ pub fn Plan.apply(edit self, letter: Letter, change: Change) fails ChangeError {
   }
 
   @pairings[letter] = pairing
+}
+
+spec fn Plan.day_has(self, number: Int) -> Bool { 1 <= number <= @day.legs.size() }
+
+spec fn Plan.pairing_has(self, letter: Letter, number: Int) -> Bool {
+  @day_has(number) and @pairings[letter].steps.any(step => step.leg == @day.legs.id_at(number - 1))
 }
 
 // Makes the change in a copy. Claims use this, since they can't call `apply`.
