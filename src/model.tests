@@ -115,7 +115,7 @@ fn edited(pairing: [Int], step: Edit) -> List<Int>? {
       legs.push_unique(number)
     }
     :remove(numbers) => for number in numbers {
-      if not (legs.has(number) or legs.has(-number)) { return none }
+      if not (pairing.has(number) or pairing.has(-number)) { return none }
       legs.retain(each => each.abs() != number.abs())
     }
     :move(number, position) => {

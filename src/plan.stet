@@ -50,7 +50,7 @@ pub fn Plan.apply(edit self, letter: Letter, change: Change) fails ChangeError {
   var pairing = copy @pairings[letter]  // so that a change that fails partway leaves no trace
   match change {
     :add(picks) => for pick in picks { add(edit pairing, @day, pick) }
-    :remove(numbers) => for number in numbers { _ = take_out(edit pairing, @day, number) }
+    :remove(numbers) => remove(edit pairing, @day, numbers)
     :move(number, position) => move(edit pairing, @day, number, position)
     :clear => pairing = Pairing {}
   }
@@ -80,15 +80,18 @@ fn add(edit pairing: Pairing, day: Day, pick: Pick) fails ChangeError {
   }
 }
 
-fn take_out(edit pairing: Pairing, day: Day, number: Int) -> Step fails ChangeError {
+fn index_of(pairing: Pairing, day: Day, number: Int) -> Int fails ChangeError {
   leg = day.find(number) else fail ChangeError.no_such_leg(number)
-  at = pairing.steps.find_where(step => step.leg == leg)
-    else fail ChangeError.not_in_pairing(number)
-  pairing.steps.remove(at)
+  pairing.steps.find_where(step => step.leg == leg) else fail ChangeError.not_in_pairing(number)
+}
+
+fn remove(edit pairing: Pairing, day: Day, numbers: [Int]) fails ChangeError {
+  legs = numbers.map(number => pairing.steps[index_of(pairing, day, number)].leg)
+  pairing.steps.retain(step => not legs.has(step.leg))
 }
 
 fn move(edit pairing: Pairing, day: Day, number: Int, position: Int) fails ChangeError {
-  step = take_out(edit pairing, day, number)
+  step = pairing.steps.remove(index_of(pairing, day, number))
   last = pairing.steps.size + 1
   if not 1 <= position <= last { fail ChangeError.no_such_position(last) }
   pairing.steps.insert(position - 1, step)
