@@ -54,7 +54,7 @@ pub fn Lobby.connect(edit self, client: ClientId) {
 pub fn Lobby.disconnect(edit self, client: ClientId, now: MonotonicTime) {
   claim every seat: Seat {
     if (old self).seats(client, seat) {
-      @key_at(seat) == (old self).key_at(seat) and @planners[Int(seat)]?.presence == :away(now)
+      @key_at(seat) == (old self).key_at(seat) and @is_away_since(seat, now)
     } else {
       @has_same_holder(old self, seat)
     }
@@ -97,6 +97,10 @@ pub spec fn Lobby.seats(self, client: ClientId, seat: Seat) -> Bool {
   @planners[Int(seat)] is some(planner) and planner.presence == :connected(client)
 }
 
+pub spec fn Lobby.is_away_since(self, seat: Seat, since: MonotonicTime) -> Bool {
+  @planners[Int(seat)]?.presence == :away(since)
+}
+
 // Whether the seat is open, or its planner has been away for ten minutes.
 pub spec fn Lobby.is_free(self, seat: Seat, now: MonotonicTime) -> Bool {
   planner = @planners[Int(seat)] else return true
@@ -109,8 +113,11 @@ pub spec fn Lobby.has_same_holder(self, other: Lobby, seat: Seat) -> Bool {
     and @planners[Int(seat)]?.presence == other.planners[Int(seat)]?.presence
 }
 
-pub spec fn Lobby.has_newcomer(self, seat: Seat, client: ClientId, key: Str) -> Bool {
-  @seats(client, seat) and @key_at(seat) == key and @result_at(seat) is none
+pub spec fn Lobby.has_newcomer(self, seat: Seat, client: ClientId, name: Str, key: Str) -> Bool {
+  @seats(client, seat)
+    and @name_at(seat) == name
+    and @key_at(seat) == key
+    and @result_at(seat) is none
 }
 
 pub spec fn Lobby.name_at(self, seat: Seat) -> Text? { @planners[Int(seat)]?.name }
@@ -129,7 +136,7 @@ pub fn Lobby.join(edit self, client: ClientId, name: Name, key: Str) -> Seat? {
   proved require not @seats(client, :first) and not @seats(client, :second)
   claim every each: Seat { result == each or @has_same_holder(old self, each) }
   claim if result is some(taken) {
-    not (old self).is_taken(taken) and @has_newcomer(taken, client, key)
+    not (old self).is_taken(taken) and @has_newcomer(taken, client, name, key)
   }
 
   if @seat_where(planner => planner.name.equals_no_case_ascii(name)) is not none {

@@ -80,12 +80,38 @@ pub fn only_its_key_opens_a_seat(
     if room.lobby.seats(seated, seat) and not before.lobby.seats(seated, seat) {
       seated == client and match event {
         :command(:resume(given)) => before.lobby.key_at(seat) == given
-        :command(:join(_)) => before.lobby.is_free(seat, now)
-          and room.lobby.has_newcomer(seat, client, key)
+        :command(:join(name)) => before.lobby.is_free(seat, now)
+          and room.lobby.has_newcomer(seat, client, name, key)
           and room.duel.is_blank(seat)
         else => false
       }
     }
+  }
+
+  _ = room.handle(client, event, now, () => key)
+}
+
+// The ten minutes in rule 6 start when the planner's own connection ends, and nothing shortens
+// them.
+pub fn only_its_planner_leaves_a_seat(
+  edit room: Room,
+  seat: Seat,
+  client: ClientId,
+  event: Event,
+  now: MonotonicTime,
+  key: Str,
+) {
+  proved require room.is_idle()
+  spec before = old room
+
+  claim before.gives_up(seat, client, event, now)
+    or room.lobby.name_at(seat) == before.lobby.name_at(seat)
+  claim match event {
+    :disconnect if before.lobby.seats(client, seat) => room.lobby.is_away_since(seat, now)
+    :command(:resume(given)) if before.lobby.key_at(seat) == given =>
+      room.lobby.seats(client, seat) or room.lobby.has_same_holder(before.lobby, seat)
+    else =>
+      before.gives_up(seat, client, event, now) or room.lobby.has_same_holder(before.lobby, seat)
   }
 
   _ = room.handle(client, event, now, () => key)
