@@ -12,6 +12,9 @@ pub table Airport | code: Str | is_base: Bool | east: Int | north: Int {
   pit             | "PIT"     | false         | 582       | 517
 }
 
+// The rule for accepting a pairing reads this column too, so it can't check it.
+claim every airport: Airport { airport.is_base == (airport.code is "ORD" | "ATL") }
+
 // Minutes after midnight. Every airport uses the same clock.
 pub type Minute = Int where 0 <= it < 24 * 60
 

@@ -58,6 +58,9 @@ fn own_plan(duel: Duel, seat: Seat) -> Plan {
 }
 
 pub fn reply_text(reply: Reply) -> Text {
+  // Other claims use this function to say what a planner is sent, so they can't check it.
+  claim if reply is :pairing(plan, letter) { screens.starts_with_verdict(result, plan, letter) }
+
   match reply {
     :legs(plan) => screens.timetable(plan)
     :whole_plan(plan) => screens.plan_report(plan)

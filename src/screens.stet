@@ -50,15 +50,7 @@ pub fn timetable(plan: Plan) -> Text {
 
 // Shows one pairing, with the result of checking it.
 pub fn pairing_report(plan: Plan, letter: Letter) -> Text {
-  // The planner is told that a pairing is accepted exactly when it meets the rule.
-  spec steps = plan.pairings[letter].steps
-  claim if steps.size > 0 {
-    if is_legal(steps, plan.day) {
-      result.starts_with("Pairing {letter_name(letter)} is accepted.")
-    } else {
-      result.starts_with("Pairing {letter_name(letter)} is a draft, and not accepted.")
-    }
-  }
+  claim starts_with_verdict(result, plan, letter)
 
   pairing = plan.pairings[letter]
   if pairing.steps.is_empty() { return "Pairing {letter_name(letter)} is empty." }
@@ -71,6 +63,17 @@ pub fn pairing_report(plan: Plan, letter: Letter) -> Text {
   for fault in faults { lines.push("   !  {fault_text(fault, pairing, plan.day)}") }
   lines.append(penalty_lines(plan, letter))
   "Pairing {letter_name(letter)} is {verdict}.\n{lines.join("\n")}"
+}
+
+// Whether the text says that the pairing is accepted exactly when it meets the rule.
+pub spec fn starts_with_verdict(text: Str, plan: Plan, letter: Letter) -> Bool {
+  steps = plan.pairings[letter].steps
+  steps.size == 0
+    or if is_legal(steps, plan.day) {
+      text.starts_with("Pairing {letter_name(letter)} is accepted.")
+    } else {
+      text.starts_with("Pairing {letter_name(letter)} is a draft, and not accepted.")
+    }
 }
 
 fn fault_text(fault: Fault, pairing: Pairing, day: Day) -> Text {
