@@ -121,6 +121,10 @@ fn Room.vacate(edit self, seat: Seat) {
       and not @duel.has_committed(seat)
   }
 
+  claim if (old @duel).is_revealed() and not (old @lobby).wants_next_day(seat.rival()) {
+    @duel.is_revealed() and not @lobby.wants_next_day(seat.rival())
+  }
+
   @duel.vacate(seat)
   @lobby.vacate(seat)
 

@@ -50,3 +50,28 @@ spec fn Room.has_verdict(self, seat: Seat) -> Bool {
       penalty(@duel.plan_at(seat.rival())),
     )
 }
+
+// A finished duel stays up until a newcomer sits down, or everyone who's left has asked for the
+// next day.
+pub fn nobody_is_rushed_to_the_next_day(
+  edit room: Room,
+  seat: Seat,
+  client: ClientId,
+  event: Event,
+  now: MonotonicTime,
+  key: Str,
+) {
+  proved require room.is_idle(), room.duel.is_revealed()
+  spec before = old room
+  claim room.duel.is_revealed()
+      or not room.lobby.is_taken(seat)
+      or before.lobby.wants_next_day(seat)
+      or (event is :command(:again) and before.lobby.seats(client, seat))
+      or (event is :command(:join(_))
+        and not (before.lobby.seats(client, :first) or before.lobby.seats(client, :second))
+        and (room.lobby.seats(client, :first) or room.lobby.seats(client, :second))) by {
+    cases seat
+  }
+
+  _ = room.handle(client, event, now, () => key)
+}
