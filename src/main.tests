@@ -309,6 +309,20 @@ test "after ten minutes away, a seat goes to a newcomer without its plan" with s
   })
 }
 
+test "a planner who is silent for an hour is disconnected, and keeps the plan" with scenarios {
+  with_server(() => {
+    resume = resume_line(join("ann"))
+    _ = join("bo")
+    _ = send("ann", "add A 1 3 9\ncommit\n")
+    wait(59m)
+    expect send("bo", "plan\n") == "* ann has committed\nYou have no pairings.\n"
+    wait(1m)
+    expect receive("bo") == "* ann is away, and has 10 minutes to come back\n"
+    expect send_last("ann", "") == ""
+    expect send("laptop", "{resume}plan\n").contains("Pairing A is accepted.")
+  })
+}
+
 test "a crowd of silent clients pushes out its oldest, and never a planner" with scenarios {
   with_server(() => {
     seat_both()
