@@ -63,21 +63,24 @@ whole are in src/proofs/.
 Proved, of pairings and plans:
 - Both plans in a duel are for the same legs, and no edit leaves a pairing with a leg that isn't one
   of them.
-- A pairing is reported as accepted exactly when it meets the rule above, and the legs of such a
-  pairing never overlap. An uncommitted plan can be committed exactly when all its pairings pass, and
-  only such plans are scored.
+- The reply to an edit calls the pairing accepted exactly when it meets the rule above, and the legs of
+  such a pairing never overlap. An uncommitted plan can be committed exactly when all its pairings
+  pass, and only such plans are scored.
 - A seated planner's edit or commit is made in their own plan, and answered to them. An edit changes
-  only the pairing that it names, and a refused one changes nothing.
+  only the pairing that it names, and a refused one changes nothing. Until the commit, an edit is
+  refused only if a leg or a position that it names isn't there.
 - Until the reveal, a plan changes only by its planner's moves before committing, or is discarded when
-  they give up the seat. After it, neither plan changes until the next day's duel replaces them.
+  they give up the seat. After it, neither plan changes until the next day's duel replaces them,
+  which takes a newcomer, or `again` from everyone who's still seated.
 
 Proved, of secrecy and seats:
 - Until both have committed, nothing that the room sends to anyone else depends on what your plan
   holds, or on which edits you made or how many. That covers replies, refusals and news, whoever
   connects, joins, drops, resumes or quits. Your rival does learn when you commit. The proof says
-  nothing of how long a reply takes.
+  nothing of how long a reply takes, or of when the sockets drop a silent or slow connection.
 - A client gets a seat only by giving its key, or by joining one that's open or whose planner has been
-  away for 10 minutes. A newcomer finds an empty plan, and no earlier result.
+  away for 10 minutes, counted from the end of that planner's own connection. A newcomer finds an empty
+  plan, and no earlier result.
 
 Proved, of scoring:
 - Each leg that no crew flies counts once, however many pairings there are. Deadheads and breaches are
@@ -92,11 +95,13 @@ Proved, of the whole server:
 
 Only tested:
 - The sockets: that a line is credited to the client that sent it, that each text goes to the client
-  that the room named, and coping with slow, silent or flooding clients. Games are played twice on the
-  whole server, with and without one planner's edits, and the others have to get the same bytes.
+  that the room named, and coping with slow, silent or flooding clients. A planner has to get back in
+  past generated crowds, and commands have to get the same replies one by one as all at once. Games are played
+  twice on the whole server, with and without one planner's edits, and the others have to get the same
+  bytes.
 - That each key is new, and is sent only to its planner. Whoever has a key can read that seat's plan.
 - That a valid `join`, `resume` or `again` is granted, and that the result is sent at the reveal.
-- Reading commands, what each edit does to its pairing, and when one is refused. Edits are compared
-  with a plain model.
-- The rest of the wording, including the plans and counts that the result shows above its verdict.
+- Reading commands, and what each edit does to its pairing. Edits are compared with a plain model.
+- The rest of the wording, including what `legs` and `plan` show, and the plans and counts that the
+  result shows above its verdict.
 - What's in the made-up days. All 9,999 are tried.
