@@ -64,14 +64,12 @@ pub fn nobody_is_rushed_to_the_next_day(
   proved require room.is_idle(), room.duel.is_revealed()
   spec before = old room
   claim room.duel.is_revealed()
-      or not room.lobby.is_taken(seat)
-      or before.lobby.wants_next_day(seat)
-      or (event is :command(:again) and before.lobby.seats(client, seat))
-      or (event is :command(:join(_))
-        and not (before.lobby.seats(client, :first) or before.lobby.seats(client, :second))
-        and (room.lobby.seats(client, :first) or room.lobby.seats(client, :second))) by {
-    cases seat
-  }
+    or not room.lobby.is_taken(seat)
+    or before.lobby.wants_next_day(seat)
+    or (event is :command(:again) and before.lobby.seats(client, seat))
+    or (event is :command(:join(_))
+      and not (before.lobby.seats(client, :first) or before.lobby.seats(client, :second))
+      and (room.lobby.seats(client, :first) or room.lobby.seats(client, :second)))
 
   _ = room.handle(client, event, now, () => key)
 }
