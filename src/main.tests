@@ -242,6 +242,33 @@ test "a planner who is dropped for not reading keeps the seat and the plan" with
   })
 }
 
+// Each client puts 80 bytes of news in the seated planner's way. They come 20 at a time.
+fn join_and_quit(client_count: Int) {
+  _ = tasks.map_index(20, i => {
+    for _ in 0..client_count / 20 {
+      _ = write_bytes("visitor{i}", "join abcdefghijklmnop\nquit\n", 0s)
+      close("visitor{i}")
+    }
+  })
+}
+
+test "a planner whom news puts 2 MiB behind is dropped, and keeps the plan" with scenarios {
+  with_server(() => {
+    resume = resume_line(join("ann"))
+    _ = send("ann", "add A 1 3 9\n")
+    since = checkpoint()
+    _ = write_bytes("ann", "help\n".repeat(12_000), 0s)
+    join_and_quit(12_000)
+    expect send_last("bo", "join bo\nquit\n").contains("Your rival is ann.")
+    join_and_quit(2000)
+    expect send_last("cy", "join cy\nquit\n").contains("Your rival, ann, is away.")
+
+    // It wasn't the 30 seconds without reading that did it.
+    expect checkpoint().at - since.at < 20_000
+    expect send("laptop", "{resume}plan\n").contains("Pairing A is accepted.")
+  })
+}
+
 test "a planner who sends a long script, and reads its replies, isn't dropped" with scenarios {
   with_server(() => {
     script = "join ann\nadd A 8 15 21 23\n{"move A 8 4\nmove A 8 1\n".repeat(2500)}commit\n"
