@@ -40,6 +40,9 @@ fn Duel.side(self, seat: Seat) -> read Side { @sides[Int(seat)] }
 pub fn Duel.has_committed(self, seat: Seat) -> Bool { @side(seat).is_committed }
 pub fn Duel.is_revealed(self) -> Bool { @sides[0].is_committed and @sides[1].is_committed }
 
+// Whether this seat has a committed plan that's waiting for the reveal.
+pub fn Duel.is_waiting(self, seat: Seat) -> Bool { @has_committed(seat) and not @is_revealed() }
+
 // Claims can read either plan.
 pub spec fn Duel.plan_at(self, seat: Seat) -> Plan { @side(seat).open() }
 

@@ -51,7 +51,8 @@ pub fn Lobby.connect(edit self, client: ClientId) {
   }
 }
 
-pub fn Lobby.disconnect(edit self, client: ClientId, now: MonotonicTime) {
+// `is_waiting` says whether the client has a committed plan that's waiting for the reveal.
+pub fn Lobby.disconnect(edit self, client: ClientId, now: MonotonicTime, is_waiting: Bool) {
   claim every seat: Seat {
     if (old self).seats(client, seat) {
       @key_at(seat) == (old self).key_at(seat) and @is_away_since(seat, now)
@@ -63,7 +64,13 @@ pub fn Lobby.disconnect(edit self, client: ClientId, now: MonotonicTime) {
   @visitors.retain(visitor => visitor != client)
   seat = @seat_of(client) else return
   @planner(seat).presence = :away(now)
-  @tell(seat.rival(), "* {@name(seat)} is away, and has {seat_hold_minutes} minutes to come back")
+  outlook: Text = if is_waiting {
+    "the committed plan is kept"
+  } else {
+    "has {seat_hold_minutes} minutes to come back"
+  }
+
+  @tell(seat.rival(), "* {@name(seat)} is away, and {outlook}")
 }
 
 // Seats
@@ -123,6 +130,8 @@ pub spec fn Lobby.has_newcomer(self, seat: Seat, client: ClientId, name: Str, ke
 pub spec fn Lobby.name_at(self, seat: Seat) -> Text? { @planners[Int(seat)]?.name }
 pub spec fn Lobby.key_at(self, seat: Seat) -> Text? { @planners[Int(seat)]?.key }
 pub spec fn Lobby.result_at(self, seat: Seat) -> Text? { @planners[Int(seat)]?.last_result }
+
+pub fn Lobby.client_at(self, seat: Seat) -> ClientId? { @occupant(seat)?.client() }
 
 pub fn Lobby.seat_of(self, client: ClientId) -> Seat? {
   claim (result == :first) == @seats(client, :first)
@@ -265,7 +274,7 @@ pub fn Lobby.announce_day(edit self, seat: Seat, situation: Str) {
 pub fn Lobby.say(edit self, client: ClientId, text: Str) { @outputs.push(:say(client, text)) }
 
 pub fn Lobby.tell(edit self, seat: Seat, text: Str) {
-  if @occupant(seat)?.client() is some(client) { @say(client, text) }
+  if @client_at(seat) is some(client) { @say(client, text) }
 }
 
 pub fn Lobby.dismiss(edit self, client: ClientId, last_words: Str) {

@@ -323,7 +323,7 @@ test "after ten minutes away, a seat goes to a newcomer without its plan" with s
   with_server(() => {
     resume = resume_line(join("ann"))
     _ = join("bo")
-    _ = send("ann", "add A 1 3 9\ncommit\n")
+    _ = send("ann", "add A 1 3 9\n")
     close("ann")
     wait(590s)
     expect join("cy") == "error: both seats are taken\n"
@@ -340,13 +340,118 @@ test "a planner who is silent for an hour is disconnected, and keeps the plan" w
   with_server(() => {
     resume = resume_line(join("ann"))
     _ = join("bo")
-    _ = send("ann", "add A 1 3 9\ncommit\n")
+    _ = send("ann", "add A 1 3 9\n")
     wait(59m)
-    expect send("bo", "plan\n") == "* ann has committed\nYou have no pairings.\n"
+    expect send("bo", "plan\n") == "You have no pairings.\n"
     wait(1m)
     expect receive("bo") == "* ann is away, and has 10 minutes to come back\n"
     expect send_last("ann", "") == ""
     expect send("laptop", "{resume}plan\n").contains("Pairing A is accepted.")
+  })
+}
+
+fn ann_commits() {
+  expect send("ann", "add A 1 3 9\ncommit\n").ends_with("Your plan is committed.\n")
+}
+
+// Seats both planners, has Ann commit, and returns her line for resuming.
+fn seat_both_and_commit(is_ann_first: Bool = true) -> Text {
+  if not is_ann_first { _ = join("bo") }
+  resume = resume_line(join("ann"))
+  if is_ann_first { _ = join("bo") }
+  ann_commits()
+  expect receive("bo").ends_with("* ann has committed\n")
+  resume
+}
+
+test "a planner can commit and go home, and a colleague plays against the plan later"
+    with scenarios {
+  with_server(() => {
+    resume = resume_line(join("ann"))
+    ann_commits()
+    close("ann")
+    wait(12h)
+    expect join("ANN") == "error: that name is taken. If it's yours, type resume KEY\n"
+    expect join("bo").contains("Your rival, ann, has committed.")
+
+    draw = "It's a draw, with 2000 penalty points each.\n"
+    expect send("bo", "add B 4 10 18\ncommit\n").contains(draw)
+    expect send("ann", "{resume}result\n").ends_with(draw)
+  })
+}
+
+test "an abandoned plan blocks its seat only until somebody commits against it" with scenarios {
+  is_ann_first = each(true, false)
+  with_server(() => {
+    resume = seat_both_and_commit(is_ann_first)
+    close("ann")
+    expect receive("bo") == "* ann is away, and the committed plan is kept\n"
+    wait(30m)
+    expect join("cy") == "error: both seats are taken\n"
+    expect receive("bo") == ""
+
+    expect send("bo", "commit\n").contains("ann wins, with 2000 penalty points to 2300.")
+    expect send("cy", "join cy\n").contains("Day 2 has")
+    expect send("cy", "plan\n") == "You have no pairings.\n"
+    expect send("cy", "result\n") == "error: you haven't finished a duel yet\n"
+    connect("ann")
+    expect send_last("ann", resume) == "error: no seat has that key\n"
+  })
+}
+
+test "the reveal neither shortens nor restarts a planner's ten minutes" with scenarios {
+  with_server(() => {
+    _ = seat_both_and_commit()
+    close("ann")
+    wait(5m)
+    _ = send("bo", "commit\n")
+    wait(290s)
+    expect join("cy") == "error: both seats are taken\n"
+    wait(10s)
+    expect send("cy", "join cy\n").contains("Day 2 has")
+  })
+}
+
+test "when both planners are away, a newcomer gets the seat that hasn't committed" with scenarios {
+  with_server(() => {
+    ann_resume = resume_line(join("ann"))
+    bo_resume = resume_line(join("bo"))
+    ann_commits()
+    _ = send("bo", "add B 4 10 18\n")
+    close("bo")
+    expect receive("ann") == "* bo is away, and has 10 minutes to come back\n"
+    close("ann")
+    wait(10m)
+
+    expect join("cy").contains("Day 1 has 23 legs. Your rival, ann, has committed.")
+    expect send("cy", "plan\n") == "You have no pairings.\n"
+    expect send("ann", "{ann_resume}plan\n").contains("Pairing A is accepted.")
+    connect("bo")
+    expect send_last("bo", bo_resume) == "error: no seat has that key\n"
+  })
+}
+
+test "of four clients who join at once, only one is seated against a kept plan" with scenarios {
+  with_server(() => {
+    _ = join("ann")
+    ann_commits()
+    close("ann")
+    wait(1h)
+    replies = simulate(only: [], () => tasks.map_index(4, i => join("planner{i}")))
+    expect replies.count(reply => reply.contains("Your rival, ann, has committed.")) == 1
+    expect replies.count(reply => reply == "error: both seats are taken\n") == 3
+  })
+}
+
+test "a planner who comes back and quits gives up the committed plan" with scenarios {
+  with_server(() => {
+    resume = resume_line(join("ann"))
+    ann_commits()
+    close("ann")
+    wait(2h)
+    expect send_last("ann", "{resume}quit\n").ends_with("You have committed.\nGoodbye.\n")
+    expect join("bo").contains("You have no rival yet.")
+    expect send("bo", "commit\n") == "Your plan is committed.\n"
   })
 }
 

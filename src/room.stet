@@ -60,7 +60,7 @@ pub fn Room.handle(
 
   match event {
     :connect => @lobby.connect(client)
-    :disconnect => @lobby.disconnect(client, now)
+    :disconnect => @lobby.disconnect(client, now, is_waiting: @waiting_client() == client)
     :command(order) => @obey(client, order, now, new_key)
     :typo(:unknown_command) => @lobby.say(client, "error: unknown command. Type help for a list")
     :typo(:usage(form)) => @lobby.say(client, "error: {form}")
@@ -98,17 +98,27 @@ fn Room.obey(
 
 // Seats
 
+// The connection of the planner who has committed and is waiting for the reveal, if there is one.
+fn Room.waiting_client(self) -> ClientId? {
+  @lobby.client_at(try Seat.all.first_where(seat => @duel.is_waiting(seat)))
+}
+
 fn Room.join(edit self, client: ClientId, name: Name, now: MonotonicTime, key: Str) {
   proved require not @lobby.seats(client, :first) and not @lobby.seats(client, :second)
 
   // A seat's hold only matters once somebody wants to sit down, so it needs no timer.
-  if @lobby.is_overdue(:first, now) { @vacate(:first) }
-  if @lobby.is_overdue(:second, now) { @vacate(:second) }
+  if @has_lapsed(:first, now) { @vacate(:first) }
+  if @has_lapsed(:second, now) { @vacate(:second) }
 
   seat = @lobby.join(client, name, key) else return
 
   // A newcomer has no part in a duel that's over.
   if @duel.is_revealed() { @start_next_day() } else { @lobby.tell(seat, @situation(seat)) }
+}
+
+// A committed plan holds its seat until the reveal, however long its planner is away.
+fn Room.has_lapsed(self, seat: Seat, now: MonotonicTime) -> Bool {
+  @lobby.is_overdue(seat, now) and not @duel.is_waiting(seat)
 }
 
 fn Room.vacate(edit self, seat: Seat) {

@@ -154,9 +154,19 @@ test "no news of Ann depends on her plan, as planners drop, resume, quit and joi
     script.extend([(:bo, :say(:quit)), (:cy, :join), (:cy, :drop), (:bo, :wait_long), (:bo, :join)])
   }
 
+  // Ann's committed plan is kept while she's away, and a new rival sits down against it.
+  script.extend([(:ann, :drop), (:bo, :drop), (:ann, :wait_long), (:cy, :join), (:bo, :join)])
+  script.extend([(:cy, :move(:legs)), (:ann, :resume), (:cy, :say(:quit)), (:bo, :join)])
+
   script.extend([(:ann, :say(:quit)), (:cy, :join), (:cy, :move(:plan))])
   seen = expect_no_leak(first, second, script)
-  for news in ["is away", "is back", "has committed", "has left"] {
+  for news in [
+    "is away, and has 10",
+    "is away, and the committed plan",
+    "is back",
+    "has committed",
+    "has left",
+  ] {
     expect seen.contains("* ann {news}")
   }
 }
