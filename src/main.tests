@@ -455,6 +455,76 @@ test "a planner who comes back and quits gives up the committed plan" with scena
   })
 }
 
+// Bo types `plan` this often, and is told no news.
+fn bo_thinks(times: Int, pause: Duration) {
+  for _ in 0..times {
+    wait(pause)
+    expect send("bo", "plan\n") == "You have no pairings.\n"
+  }
+}
+
+test "a committed planner can wait in silence for hours, and gets the reveal" with scenarios {
+  is_ann_first = each(true, false)
+  with_server(() => {
+    _ = seat_both_and_commit(is_ann_first)
+    bo_thinks(12, 15m)
+    for board in [send("bo", "commit\n"), receive("ann")] {
+      expect board.contains("ann wins, with 2000 penalty points to 2300.")
+    }
+  })
+}
+
+test "the hour of silence starts again at the reveal" with scenarios {
+  with_server(() => {
+    _ = seat_both_and_commit()
+    bo_thinks(12, 15m)
+    wait(10m)
+    _ = send("bo", "commit\n")
+    bo_thinks(59, 1m)
+    wait(2m)
+    expect receive("bo") == "* ann is away, and has 10 minutes to come back\n"
+    expect send_last("ann", "").contains("ann wins, with 2000 penalty points to 2300.")
+  })
+}
+
+test "a committed planner stays connected on a quiet server, even after resuming" with scenarios {
+  connection = each("ann", "laptop")
+  with_server(() => {
+    resume = resume_line(join("ann"))
+    ann_commits()
+    if connection == "laptop" { _ = send("laptop", resume) }
+    wait(12h)
+    expect join("bo").contains("Your rival, ann, has committed.")
+    expect receive(connection) == "* bo has joined\n"
+  })
+}
+
+test "while a committed planner waits, silence still closes the other connections" with scenarios {
+  with_server(() => {
+    _ = seat_both_and_commit()
+    connect("visitor")
+    wait(59m)
+    expect receive("ann") == ""
+    expect not write_bytes("visitor", "", 1s).is_closed()
+    wait(1m)
+    expect receive("ann") == "* bo is away, and has 10 minutes to come back\n"
+    for name in ["bo", "visitor"] { expect send_last(name, "") == "" }
+  })
+}
+
+test "a committed planner who doesn't read is still dropped, however busy the server is"
+    with scenarios {
+  help_count = each(200, 5000)  // Only the second is enough for her commands to be held.
+  with_server(() => {
+    resume = seat_both_and_commit()
+    _ = write_bytes("ann", "help\n".repeat(help_count), 0s)
+    bo_thinks(7, 4s)
+    wait(2s)
+    expect receive("bo") == "* ann is away, and the committed plan is kept\n"
+    expect send("laptop", "{resume}plan\n").contains("Pairing A is accepted.")
+  })
+}
+
 test "a crowd of silent clients pushes out its oldest, and never a planner" with scenarios {
   with_server(() => {
     seat_both()

@@ -35,7 +35,7 @@ pub fn Room.new(day_number: DayNumber) -> Room {
   Room { day_number, duel: Duel.new(timetable.flight_day(day_number)) }
 }
 
-// This is the only way into the room, and its result is all that comes out.
+// This is the only way into the room, and its result is all that clients are sent.
 pub fn Room.handle(
   edit self,
   client: ClientId,
@@ -99,7 +99,7 @@ fn Room.obey(
 // Seats
 
 // The connection of the planner who has committed and is waiting for the reveal, if there is one.
-fn Room.waiting_client(self) -> ClientId? {
+pub fn Room.waiting_client(self) -> ClientId? {
   @lobby.client_at(try Seat.all.first_where(seat => @duel.is_waiting(seat)))
 }
 

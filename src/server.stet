@@ -48,11 +48,22 @@ pub fn serve(listener: net.ConnId, take room: Room) {
 
   var server = Server { room }
   while not tasks.is_canceled() {
-    server.connections.wait_and_accept([listener])
+    server.wait(listener)
     while server.connections.next() is some(event) { server.handle(take event) }
   }
 
   tasks.uncanceled(goodbye_timeout, () => server.say_goodbye())
+}
+
+// Silence mustn't close the connection of a planner who's waiting for the reveal. All connections
+// share one idle timeout, but a pause starts it again, so this does that well before it runs out.
+fn Server.wait(edit self, listener: net.ConnId) {
+  if @room.waiting_client() is some(client) and @inboxes.get(client) is some(inbox) {
+    @connections.pause(client, true)
+    @connections.pause(client, inbox.is_held)
+  }
+
+  tasks.limit_waits(limits.idle_timeout / 4, () => @connections.wait_and_accept([listener]))
 }
 
 fn Server.handle(edit self, take event: conns.Event<ClientId>) {
