@@ -100,6 +100,12 @@ fn Room.obey(
 
 // The connection of the planner who has committed and is waiting for the reveal, if there is one.
 pub fn Room.waiting_client(self) -> ClientId? {
+  claim every client: ClientId {
+    (result == client)
+      == ((@awaits_reveal(:first) and @lobby.seats(client, :first))
+        or (@awaits_reveal(:second) and @lobby.seats(client, :second)))
+  }
+
   @lobby.client_at(try Seat.all.first_where(seat => @duel.is_waiting(seat)))
 }
 

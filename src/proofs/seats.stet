@@ -2,7 +2,17 @@
 // functions. Each just handles an event, and its claims say what can come of that.
 part of room
 
-// Whether the planner quits, or has been away too long when somebody tries to join.
+spec fn Room.awaits_reveal(self, seat: Seat) -> Bool {
+  @duel.has_committed(seat) and not @duel.has_committed(seat.rival())
+}
+
+// Whether the seat is open, or its planner has been away for ten minutes and has no committed plan
+// that's waiting for the reveal.
+spec fn Room.is_free(self, seat: Seat, now: MonotonicTime) -> Bool {
+  @lobby.is_free(seat, now) and not @awaits_reveal(seat)
+}
+
+// Whether the planner quits, or the seat is free when somebody tries to join.
 spec fn Room.gives_up(
   self,
   seat: Seat,
@@ -11,7 +21,7 @@ spec fn Room.gives_up(
   now: MonotonicTime,
 ) -> Bool {
   (event is :command(:quit) and @lobby.seats(client, seat))
-    or (event is :command(:join(_)) and @lobby.is_free(seat, now))
+    or (event is :command(:join(_)) and @is_free(seat, now))
 }
 
 // No client can keep the room busy forever.
@@ -60,6 +70,33 @@ pub fn only_its_planner_edits_a_plan(
   _ = room.handle(client, event, now, () => key)
 }
 
+// The harm that rules 4 and 6 rule out. No amount of time, and nothing that anyone else does, costs
+// a planner the plan that they handed in.
+pub fn a_committed_plan_is_the_one_revealed(
+  edit room: Room,
+  seat: Seat,
+  client: ClientId,
+  event: Event,
+  now: MonotonicTime,
+  key: Str,
+) {
+  proved require room.is_idle(), room.awaits_reveal(seat)
+  proved require not (event is :command(:quit) and room.lobby.seats(client, seat))
+  spec before = old room
+
+  claim room.duel.has_committed(seat) and room.duel.has_same_side(before.duel, seat)
+  claim room.lobby.key_at(seat) == before.lobby.key_at(seat)
+  claim room.lobby.name_at(seat) == before.lobby.name_at(seat)
+
+  // Whoever has the other seat brings the reveal by committing, even if this planner is away.
+  claim room.duel.is_revealed()
+    == (event is :command(:play(:commit))
+      and before.lobby.seats(client, seat.rival())
+      and is_all_legal(before.duel.plan_at(seat.rival())))
+
+  _ = room.handle(client, event, now, () => key)
+}
+
 pub fn only_its_key_opens_a_seat(
   edit room: Room,
   seat: Seat,
@@ -80,7 +117,7 @@ pub fn only_its_key_opens_a_seat(
     if room.lobby.seats(seated, seat) and not before.lobby.seats(seated, seat) {
       seated == client and match event {
         :command(:resume(given)) => before.lobby.key_at(seat) == given
-        :command(:join(name)) => before.lobby.is_free(seat, now)
+        :command(:join(name)) => before.is_free(seat, now)
           and room.lobby.has_newcomer(seat, client, name, key)
           and room.duel.is_blank(seat)
         else => false
