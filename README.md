@@ -39,6 +39,16 @@ Each planner connects, as with `nc 127.0.0.1 9000`, and types commands. This is 
 
 A line that starts with `error:` is a refusal, and one that starts with `*` is news.
 
+You can commit and go home. From your commit until the reveal, silence doesn't close your connection,
+and your seat, name, key and plan are kept however long you're away, unless you `quit` or the server is
+stopped. Whoever has the other seat, now or later, plays against that plan. Come back with `resume KEY`,
+and type `result`.
+
+At any other time, an hour of silence closes your connection, and once you've been away for 10 minutes,
+the next `join` by anyone frees your seat. Those minutes count from the end of your connection, even if
+that was before the reveal. So an abandoned plan blocks its seat only until somebody commits against it.
+When your seat is freed, your key and your result go with it.
+
 ## The rules
 
 Each edit is answered with the pairing, checked. It's **accepted** if it starts at a crew base (ORD or
@@ -72,6 +82,9 @@ Proved, of pairings and plans:
 - Until the reveal, a plan changes only by its planner's moves before committing, or is discarded when
   they give up the seat. After it, neither plan changes until the next day's duel replaces them,
   which takes a newcomer, or `again` from everyone who's still seated.
+- Once you have committed, nothing but your own `quit` takes away your plan, your name or your key
+  before the reveal, however long that takes. A valid commit from the other seat brings the reveal, with
+  that plan, even if you're away.
 
 Proved, of secrecy and seats:
 - Until both have committed, nothing that the room sends to anyone else depends on what your plan
@@ -79,8 +92,8 @@ Proved, of secrecy and seats:
   connects, joins, drops, resumes or quits. Your rival does learn when you commit. The proof says
   nothing of how long a reply takes, or of when the sockets drop a silent or slow connection.
 - A client gets a seat only by giving its key, or by joining one that's open or whose planner has been
-  away for 10 minutes, counted from the end of that planner's own connection. A newcomer finds an empty
-  plan, and no earlier result.
+  away for 10 minutes and has no committed plan that's waiting for the reveal. Those minutes count from
+  the end of that planner's own connection. A newcomer finds an empty plan, and no earlier result.
 
 Proved, of scoring:
 - Each leg that no crew flies counts once, however many pairings there are. Deadheads and breaches are
@@ -99,8 +112,11 @@ Only tested:
   past generated crowds, and commands have to get the same replies one by one as all at once. Games are played
   twice on the whole server, with and without one planner's edits, and the others have to get the same
   bytes.
+- That silence doesn't close a committed planner's connection before the reveal, and that a client whom
+  news puts 2 MiB behind is dropped.
 - That each key is new, and is sent only to its planner. Whoever has a key can read that seat's plan.
-- That a valid `join`, `resume` or `again` is granted, and that the result is sent at the reveal.
+- That a valid `join`, `resume` or `again` is granted, that a `join` frees a seat that's no longer held,
+  and that the result is sent at the reveal.
 - Reading commands, and what each edit does to its pairing. Edits are compared with a plain model.
 - The rest of the wording, including what `legs` and `plan` show, and the plans and counts that the
   result shows above its verdict.
