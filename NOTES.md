@@ -4,10 +4,12 @@
 None.
 
 ## Rules that must always hold
-1. Both planners get the same legs.
+1. Both planners get the same legs, bases and limits. With `--schedule`, they're exactly those that the
+   file gives that day. Nothing is dropped, added or altered, or else the server doesn't start.
 2. A pairing is accepted only if it starts at a crew base and ends at the same one, and each leg departs
    from the airport where the previous one arrived, after at least the minimum turn time. Only accepted
-   pairings are scored.
+   pairings are scored. The bases, the turn and the limits are those of the day that I'm playing, which
+   are the ones that `rules` shows.
 3. I learn nothing about my rival's pairings until we have both committed, and my rival learns nothing
    about mine.
 4. Once I have committed, nobody can edit my plan, and it's the one that's revealed, however long that
@@ -17,6 +19,7 @@ None.
 6. Nobody gets my seat without my key, unless I quit, or I've been away for 10 minutes and have no
    committed plan that's waiting for the reveal. Whoever gets it then doesn't get my plan.
 7. Nothing that a client sends can stop the server, which would lose both plans.
+8. A leg is called out of reach exactly when no accepted pairing can hold it.
 
 ## Other rules
 - A planner can start planning before a rival joins.
@@ -38,7 +41,7 @@ None.
   silence starts again at the reveal, but the 10 minutes still count from the end of the connection.
 - `resume` closes the seat's old connection, if it's still open. A wrong key closes the new one.
 - The next day starts when every seated planner has typed `again`, or when a newcomer joins after the
-  reveal. Day 1 follows day 9,999.
+  reveal. Day 1 follows the schedule's last day, or made-up day 9,999.
 - A connection is closed after an hour with no traffic, unless its planner is waiting for the reveal.
 - A connection is closed for a line of over 1,024 bytes with its ending, or for a line that looks like
   an HTTP request. So is one that takes nothing for 30 seconds while replies wait.
@@ -47,3 +50,10 @@ None.
 - At most 32 clients can be connected without a seat. One more closes the oldest.
 - A client whose connection is being closed can still read its last replies, unless 64 later ones are
   being closed too. So a crowd can't use up the connections.
+- `rules` needs no seat. After a reveal, it shows the finished day's rules until the next day starts.
+- In a schedule, `#` starts a comment only as a line's first character. A comment can be in any encoding.
+- In a schedule, a time or a limit on time has one or two digits of hours and two of minutes. A number
+  has no sign.
+- A base needn't be an airport that any of the day's legs uses.
+- A schedule is refused for its first mistake alone. A mistake on any day counts, whatever `--day` says.
+- A `--day` outside 1 to 9,999 is refused before the schedule is read, so that message names no file.
