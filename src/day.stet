@@ -1,19 +1,31 @@
-// A flight day: the airports, and the legs that are flown between them.
+// A flight day: the legs that are flown, and the rules for their crews.
 import idmap { Id, IdMap }
 
-// `east` and `north` place an airport on the map, in miles.
-pub table Airport | code: Str | is_base: Bool | east: Int | north: Int {
-  ord             | "ORD"     | true          | 167       | 620
-  atl             | "ATL"     | true          | 355       | 44
-  stl             | "STL"     | false         | 34        | 397
-  bna             | "BNA"     | false         | 233       | 215
-  dtw             | "DTW"     | false         | 413       | 635
-  clt             | "CLT"     | false         | 543       | 152
-  pit             | "PIT"     | false         | 582       | 517
+// An airport's code. It isn't a Text, so that a day's legs are cheap to copy.
+pub data Airport { letters: [u8; 3] } where letters.all(letter => letter is 'A'..='Z')
+
+// Reads three letters, in either case.
+pub fn Airport.parse(word: Str) -> Airport? {
+  [first, second, third] = word.bytes else return none
+  if not word.bytes.all(byte => byte.is_letter()) { return none }
+  Airport { letters: [first.upper_ascii(), second.upper_ascii(), third.upper_ascii()] }
 }
 
-// The rule for accepting a pairing reads this column too, so it can't check it.
-claim every airport: Airport { airport.is_base == (airport.code is "ORD" | "ATL") }
+pub fn Airport.code(self) -> Text { @letters.utf8_lossy() }
+
+pub type Bases = List<Airport> where 1 <= it.size <= 8
+pub type TurnMinutes = Int where 5 <= it <= 240
+pub type MinuteLimit = Int where 60 <= it <= 48 * 60
+pub type LegLimit = Int where 1 <= it <= 99
+
+// What a day's pairings are accepted and scored by.
+pub data Rules {
+  bases: Bases,
+  min_turn_minutes: TurnMinutes = 30,
+  max_minutes_on_duty: MinuteLimit = 9 * 60,
+  max_minutes_flying: MinuteLimit = 6 * 60,
+  max_legs_flown: LegLimit = 4,
+}
 
 // Minutes after midnight. Every airport uses the same clock.
 pub type Minute = Int where 0 <= it < 24 * 60
@@ -27,16 +39,16 @@ pub fn Leg.minutes(self) -> Int { @arrives - @departs }
 pub const max_legs = 99
 
 // A day never changes once it's made, so a leg keeps its id and its number.
-pub type Day { pub readonly legs: IdMap<Leg> }
+pub type Day { pub readonly legs: IdMap<Leg>, pub readonly rules: Rules }
   claim @legs.size() <= max_legs
 
 // Numbers the legs from 1, in order of departure.
-pub fn Day.new(schedule: [Leg]) -> Day {
+pub fn Day.new(schedule: [Leg], rules: Rules) -> Day {
   proved require schedule.size <= max_legs
 
   var legs = IdMap<Leg>.new()
   for leg in schedule.sorted_by(each => each.departs) { _ = legs.add(leg) }
-  Day { legs }
+  Day { legs, rules }
 }
 
 // Finds a leg by the number that planners know it by.

@@ -22,7 +22,7 @@ fn Side.new(day: Day) -> Side { Side { plan: Hidden(Plan.new(day)) } }
 fn Side.open(self) -> read Plan { reveal @plan }
 
 pub type Duel { pub readonly day: Day, sides: [Side; 2] }
-  // Both planners have the same legs.
+  // Both planners have the same legs and rules.
   claim every side in @sides { identical(side.open().day, @day) }
   // After the reveal, nothing changes.
   claim every method {

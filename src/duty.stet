@@ -1,11 +1,15 @@
 // The duty rules. A pairing that breaks one is still accepted, but it costs points.
-import ./day { Day }
+import ./day { Day, Rules }
 import ./pairing { Pairing, Step, is_legal }
 
-pub table DutyRule | limit: Int {
-  minutes_on_duty  | 9 * 60
-  minutes_flying   | 6 * 60
-  legs_flown       | 4
+pub type DutyRule = minutes_on_duty | minutes_flying | legs_flown
+
+pub fn DutyRule.limit(self, rules: Rules) -> Int {
+  match self {
+    :minutes_on_duty => rules.max_minutes_on_duty
+    :minutes_flying => rules.max_minutes_flying
+    :legs_flown => rules.max_legs_flown
+  }
 }
 
 // What a pairing asks of its crew. A deadhead is time on duty, but it isn't flying.
@@ -50,18 +54,20 @@ pub fn Duty.amount(self, rule: DutyRule) -> Int {
   }
 }
 
-pub fn Duty.breaches(self) -> List<DutyRule> {
+pub fn Duty.breaches(self, rules: Rules) -> List<DutyRule> {
   claim result.size
-    == Int(@minutes_on_duty > 540) + Int(@minutes_flying > 360) + Int(@legs_flown > 4)
+    == Int(@minutes_on_duty > rules.max_minutes_on_duty)
+      + Int(@minutes_flying > rules.max_minutes_flying)
+      + Int(@legs_flown > rules.max_legs_flown)
 
-  DutyRule.all.filter(rule => @amount(rule) > rule.limit)
+  DutyRule.all.filter(rule => @amount(rule) > rule.limit(rules))
 }
 
 // How many limits an accepted pairing goes over, which scoring is proved against.
 pub spec fn breach_count(steps: [Step], day: Day) -> Int {
-  Int(time_on_duty(steps, day) > 9 * 60)
-    + Int(time_flying(steps, day) > 6 * 60)
-    + Int(steps.count(step => step.role is :flying) > 4)
+  Int(time_on_duty(steps, day) > day.rules.max_minutes_on_duty)
+    + Int(time_flying(steps, day) > day.rules.max_minutes_flying)
+    + Int(steps.count(step => step.role is :flying) > day.rules.max_legs_flown)
 }
 
 spec fn time_on_duty(steps: [Step], day: Day) -> Int {

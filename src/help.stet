@@ -1,6 +1,6 @@
 // How to play.
+import ./day { Rules }
 import ./duty { DutyRule }
-import ./pairing { min_turn_minutes }
 import ./score
 import ./screens
 
@@ -20,12 +20,13 @@ pub const commands = """
   quit           give up your seat and your plan
   """
 
-pub fn rules() -> Text {
-  limits = DutyRule.all.map(rule => screens.describe(rule, rule.limit)).join(", ")
+pub fn rules(today: Rules) -> Text {
+  are_bases = if today.bases.size == 1 { "is the base" } else { "are bases" }
+  limits = DutyRule.all.map(rule => screens.describe(rule, rule.limit(today))).join(", ")
   """
     Cover the day's legs with pairings. A pairing is one crew's day, and is accepted if
-      - it starts at a crew base ({screens.bases()} are bases), and ends at the same one
-      - each leg leaves from where the last one landed, at least {min_turn_minutes} minutes later.
+      - it starts at a crew base ({screens.base_names(today.bases)} {are_bases}), and ends at the same one
+      - each leg leaves from where the last one landed, at least {today.min_turn_minutes} minutes later.
     Until then it's a draft, and you can't commit a plan that has a draft.
     When you have both committed, the plans are revealed. The lower penalty wins:
     {price(score.points_per_uncovered_leg)} for each leg that no crew flies

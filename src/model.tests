@@ -21,7 +21,7 @@ fn is_accepted(legs: [Leg], pairing: [Int]) -> Bool {
     ready = leg.arrives + 30
   }
 
-  place == home and home is :ord | :atl
+  place == home and home.code() is "ORD" | "ATL"
 }
 
 fn penalty(legs: [Leg], pairings: [List<Int>]) -> Int {

@@ -2,8 +2,6 @@
 import idmap { Id }
 import ./day { Airport, Day, Leg }
 
-pub const min_turn_minutes = 30
-
 // A crew either works a leg, or rides it as passengers.
 pub type Role = flying | deadhead
 pub data Step { leg: Id<Leg>, role: Role }
@@ -34,18 +32,18 @@ pub spec fn Fault.fits(self, step_count: Int) -> Bool {
 pub spec fn is_legal(steps: [Step], day: Day) -> Bool {
   if steps.size == 0 { return true }
   is_chain(steps, day)
-    and day.legs.at(steps[0].leg).from.is_base
+    and day.rules.bases.has(day.legs.at(steps[0].leg).from)
     and day.legs.at(steps[steps.size - 1].leg).to == day.legs.at(steps[0].leg).from
 }
 
 spec fn is_chain(steps: [Step], day: Day) -> Bool {
   (every step in steps { day.legs.has(step.leg) }) and every i in 1..steps.size {
-    connects(day.legs.at(steps[i - 1].leg), day.legs.at(steps[i].leg))
+    connects(day.legs.at(steps[i - 1].leg), day.legs.at(steps[i].leg), day)
   }
 }
 
-spec fn connects(previous: Leg, next: Leg) -> Bool {
-  next.from == previous.to and next.departs >= previous.arrives + 30
+spec fn connects(previous: Leg, next: Leg, day: Day) -> Bool {
+  next.from == previous.to and next.departs >= previous.arrives + day.rules.min_turn_minutes
 }
 
 // Lists everything that keeps the pairing from being accepted. An empty pairing has no faults.
@@ -58,19 +56,20 @@ pub fn Pairing.faults(self, day: Day) -> List<Fault> {
   if @steps.is_empty() { return faults }
 
   start = day.legs.at(@steps[0].leg).from
-  if not start.is_base { faults.push(:starts_away(start)) }
+  is_base = day.rules.bases.has(start)
+  if not is_base { faults.push(:starts_away(start)) }
 
   for at in 1..@steps.size {
-    invariant faults.is_empty() == (start.is_base and is_chain(@steps[..at], day))
+    invariant faults.is_empty() == (is_base and is_chain(@steps[..at], day))
 
     previous = day.legs.at(@steps[at - 1].leg)
     next = day.legs.at(@steps[at].leg)
     if next.from != previous.to { faults.push(:wrong_airport(at)) }
-    if next.departs - previous.arrives < min_turn_minutes { faults.push(:short_turn(at)) }
+    if next.departs - previous.arrives < day.rules.min_turn_minutes { faults.push(:short_turn(at)) }
   }
 
   end = day.legs.at(@steps[@steps.size - 1].leg).to
-  if start.is_base and end != start { faults.push(:ends_away(start, end)) }
+  if is_base and end != start { faults.push(:ends_away(start, end)) }
   faults
 }
 

@@ -1,7 +1,8 @@
-import ./samples { pairing_of, small_day }
+import ./day { Rules }
+import ./samples { airport, pairing_of, rules_at, small_day, usual_rules }
 
-fn faults_of(numbers: [Int]) -> List<Fault> {
-  day = small_day()
+fn faults_of(numbers: [Int], rules: Rules = usual_rules()) -> List<Fault> {
+  day = small_day(rules)
   pairing_of(day, numbers).faults(day)
 }
 
@@ -21,11 +22,18 @@ test "a leg can't leave from another airport, or before the last one lands" {
 }
 
 test "a pairing has to start at a base, and end at the same one" {
-  expect faults_of([3]) == [:starts_away(:stl)]
-  expect faults_of([1]) == [:ends_away(:ord, :stl)]
-  expect faults_of([4]) == [:ends_away(:ord, :atl)]
+  expect faults_of([3]) == [:starts_away(airport("STL"))]
+  expect faults_of([1]) == [:ends_away(airport("ORD"), airport("STL"))]
+  expect faults_of([4]) == [:ends_away(airport("ORD"), airport("ATL"))]
 }
 
 test "every fault is listed" {
-  expect faults_of([4, 1]) == [:wrong_airport(1), :short_turn(1), :ends_away(:ord, :stl)]
+  expect faults_of([4, 1])
+    == [:wrong_airport(1), :short_turn(1), :ends_away(airport("ORD"), airport("STL"))]
+}
+
+test "the bases and the turn are the day's own" {
+  expect faults_of([1, 3], rules_at(["STL"])) == [:starts_away(airport("ORD"))]
+  expect faults_of([1, 2], Rules { ..usual_rules(), min_turn_minutes: 29 }) == []
+  expect faults_of([1, 3], Rules { ..usual_rules(), min_turn_minutes: 31 }) == [:short_turn(1)]
 }

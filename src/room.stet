@@ -78,7 +78,7 @@ fn Room.obey(
 ) {
   match (order, @lobby.seat_of(client)) {
     (:help, _) => @lobby.say(client, help.commands)
-    (:rules, _) => @lobby.say(client, help.rules())
+    (:rules, _) => @lobby.say(client, help.rules(@duel.day.rules))
     (:join(name), none) => @join(client, name, now, new_key())
     (:resume(key), none) => if @lobby.resume(client, key) is some(seat) {
       @lobby.tell(seat, @situation(seat))

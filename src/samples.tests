@@ -1,24 +1,30 @@
 // A small day for the tests to share.
-import ./day { Airport, Day, Leg, Minute }
+import ./day { Airport, Day, Leg, Minute, Rules }
 import ./pairing { Pairing, Step }
 import ./plan { Change, Pick, Plan }
 
+pub fn airport(code: Str) -> Airport { Airport.parse(code) else panic("not an airport") }
+
+pub fn rules_at(bases: [Str]) -> Rules { Rules { bases: bases.map(code => airport(code)) } }
+pub fn usual_rules() -> Rules { rules_at(["ORD", "ATL"]) }
+
 // Makes a leg from clock times, so that 630 means 06:30.
-pub fn leg(from: Airport, to: Airport, departs: Int, arrives: Int) -> Leg {
-  Leg { from, to, departs: minute(departs), arrives: minute(arrives) }
+pub fn leg(from: Str, to: Str, departs: Int, arrives: Int) -> Leg {
+  Leg { from: airport(from), to: airport(to), departs: minute(departs), arrives: minute(arrives) }
 }
 
 fn minute(clock: Int) -> Minute { clock / 100 * 60 + clock % 100 }
 
-pub fn small_day() -> Day {
-  Day.new([
-    leg(:ord, :stl, 600, 700),    // 1
-    leg(:stl, :ord, 729, 829),    // 2, a minute too soon after 1
-    leg(:stl, :ord, 730, 830),    // 3, just late enough
-    leg(:ord, :atl, 900, 1100),   // 4
-    leg(:atl, :ord, 1400, 1600),  // 5
-    leg(:atl, :ord, 1401, 1601),  // 6
-  ])
+pub fn small_day(rules: Rules = usual_rules()) -> Day {
+  legs = [
+    leg("ORD", "STL", 600, 700),    // 1
+    leg("STL", "ORD", 729, 829),    // 2, a minute too soon after 1
+    leg("STL", "ORD", 730, 830),    // 3, just late enough
+    leg("ORD", "ATL", 900, 1100),   // 4
+    leg("ATL", "ORD", 1400, 1600),  // 5
+    leg("ATL", "ORD", 1401, 1601),  // 6
+  ]
+  Day.new(legs, rules)
 }
 
 // Makes a pairing from leg numbers. A negative number is a deadhead.

@@ -44,7 +44,7 @@ pub fn score(plan: Plan) -> Score {
   // Only one crew can work a leg, so any other that's down to fly it rides as passengers.
   extra_crews = plan.day.legs.ids().sum(leg => max(crews_flying(plan, leg) - 1, 0))
   riders = plan.pairings.sum(pairing => pairing.steps.count(step => step.role is :deadhead))
-  breaches = plan.pairings.sum(pairing => duty_of(pairing, plan.day).breaches().size)
+  breaches = plan.pairings.sum(pairing => duty_of(pairing, plan.day).breaches(plan.day.rules).size)
   proof deadheads_add_up(plan)
   proof counts_are_small(plan)
   proof if has_no_riders(plan) { nobody_rides(plan) }

@@ -1,5 +1,5 @@
 import ./day { Day }
-import ./samples { leg, plan_of, small_day }
+import ./samples { leg, plan_of, small_day, usual_rules }
 
 fn board(left: [List<Int>], right: [List<Int>]) -> Text {
   render("ann", plan_of(small_day(), left), "bo", plan_of(small_day(), right))
@@ -35,7 +35,7 @@ expect board([[1, 3]], [[4, 5]]).ends_with("It's a draw, with 400 penalty points
 expect board([[4, 5], [4, 6]], []).contains("2 crews on leg 4: 1 must ride")
 
 test "a perfect plan costs nothing, and beats any other" {
-  day = Day.new([leg(:ord, :stl, 600, 700), leg(:stl, :ord, 730, 830)])
+  day = Day.new([leg("ORD", "STL", 600, 700), leg("STL", "ORD", 730, 830)], usual_rules())
   text = render("ann", plan_of(day, [[1, -2]]), "bo", plan_of(day, [[1, 2]]))
   expect text.count("Every leg is covered") == 1
   expect text.ends_with("bo wins, with 0 penalty points to 130.")

@@ -1,7 +1,7 @@
 // The text that planners read. No text here ends in a newline.
-import ./day { Airport, Day, Leg }
+import ./day { Bases, Day, Leg }
 import ./duty { Duty, DutyRule, duty_of }
-import ./pairing { Fault, Pairing, Step, is_legal, min_turn_minutes }
+import ./pairing { Fault, Pairing, Step, is_legal }
 import ./plan { ChangeError, Letter, Plan, letter_count }
 import ./score { crews_flying, uncovered_legs }
 
@@ -11,7 +11,7 @@ fn clock(minute: Int) -> Text { "{(minute / 60).zero_pad(2)}:{(minute % 60).zero
 fn hours(minutes: Int) -> Text { "{minutes / 60}h{(minutes % 60).zero_pad(2)}" }
 
 fn leg_line(label: Str, leg: Leg) -> Text {
-  "{label.pad_start(4)}  {leg.from.code} {clock(leg.departs)} - {leg.to.code} {clock(leg.arrives)}"
+  "{label.pad_start(4)}  {leg.from.code()} {clock(leg.departs)} - {leg.to.code()} {clock(leg.arrives)}"
 }
 
 // Marks a deadhead as planners type it, with a d in front.
@@ -27,14 +27,21 @@ pub fn step_lines(pairing: Pairing, day: Day) -> List<Text> {
   )
 }
 
-pub fn bases() -> Text {
-  Airport.all.filter(airport => airport.is_base).map(airport => airport.code).join(" and ")
+// Names the bases in their order, as in "DEN, SLC and PHX".
+pub fn base_names(bases: Bases) -> Text {
+  codes = bases.map(base => base.code())
+  last = codes.size - 1
+  if last == 0 { codes[0] } else { "{codes[..last].join(", ")} and {codes[last]}" }
 }
 
 // Lists the day's legs, each with the plan's pairings that use it.
 pub fn timetable(plan: Plan) -> Text {
   legs = plan.day.legs
-  var lines: List<Text> = ["{legs.size()} legs. The crew bases are {bases()}."]
+  bases = plan.day.rules.bases
+  bases_are = if bases.size == 1 { "base is" } else { "bases are" }
+  var lines: List<Text> = [
+    "{legs.size().with_noun("leg", "legs")}. The crew {bases_are} {base_names(bases)}.",
+  ]
   for at, leg in legs.values {
     var line = leg_line("{at + 1}", leg)
     for letter, pairing in plan.pairings {
@@ -81,17 +88,17 @@ fn fault_text(fault: Fault, pairing: Pairing, day: Day) -> Text {
   proved require fault.fits(pairing.steps.size)
 
   match fault {
-    :starts_away(start) => "it starts at {start.code}, which isn't a crew base"
-    :ends_away(start, end) => "it ends at {end.code}, and has to get back to {start.code}"
+    :starts_away(start) => "it starts at {start.code()}, which isn't a crew base"
+    :ends_away(start, end) => "it ends at {end.code()}, and has to get back to {start.code()}"
     :wrong_airport(at) => {
       (previous_number, previous) = numbered_leg(pairing, day, at - 1)
       (number, leg) = numbered_leg(pairing, day, at)
-      "leg {number} leaves {leg.from.code}, but leg {previous_number} lands at {previous.to.code}"
+      "leg {number} leaves {leg.from.code()}, but leg {previous_number} lands at {previous.to.code()}"
     }
     :short_turn(at) => {
       (previous_number, previous) = numbered_leg(pairing, day, at - 1)
       (number, leg) = numbered_leg(pairing, day, at)
-      ready = clock(previous.arrives + min_turn_minutes)
+      ready = clock(previous.arrives + day.rules.min_turn_minutes)
       "leg {number} leaves at {clock(leg.departs)}, but after leg {previous_number} the crew is ready at {ready}"
     }
   }
@@ -123,8 +130,8 @@ pub fn penalty_lines(plan: Plan, letter: Letter) -> List<Text> {
     }
   }
 
-  for rule in duty_of(pairing, plan.day).breaches() {
-    lines.push("   !  breach: over {describe(rule, rule.limit)}")
+  for rule in duty_of(pairing, plan.day).breaches(plan.day.rules) {
+    lines.push("   !  breach: over {describe(rule, rule.limit(plan.day.rules))}")
   }
 
   lines

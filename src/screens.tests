@@ -1,4 +1,4 @@
-import ./samples { plan_of, small_day }
+import ./samples { plan_of, rules_at, small_day }
 
 expect timetable(plan_of(small_day(), [[4, 5], [-4, 6]])) == """
   6 legs. The crew bases are ORD and ATL.
@@ -9,6 +9,11 @@ expect timetable(plan_of(small_day(), [[4, 5], [-4, 6]])) == """
      5  ATL 14:00 - ORD 16:00  A
      6  ATL 14:01 - ORD 16:01  B
   """
+
+fn heading_at(bases: [Str]) -> Text { timetable(Plan.new(small_day(rules_at(bases)))).lines()[0] }
+
+expect heading_at(["ORD"]) == "6 legs. The crew base is ORD."
+expect heading_at(["SLC", "DEN", "PHX"]) == "6 legs. The crew bases are SLC, DEN and PHX."
 
 expect plan_report(plan_of(small_day(), [])) == "You have no pairings."
 
