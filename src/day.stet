@@ -27,8 +27,11 @@ pub data Rules {
   max_legs_flown: LegLimit = 4,
 }
 
-// Minutes after midnight. Every airport uses the same clock.
-pub type Minute = Int where 0 <= it < 24 * 60
+pub const minutes_per_day = 24 * 60
+
+// Minutes after the midnight that starts the day, up to the end of the next calendar day. Every
+// airport uses the same clock.
+pub type Minute = Int where 0 <= it < 2 * minutes_per_day
 
 pub data Leg { from: Airport, to: Airport, departs: Minute, arrives: Minute }
   where from != to and departs < arrives

@@ -8,7 +8,7 @@ pub fn airport(code: Str) -> Airport { Airport.parse(code) else panic("not an ai
 pub fn rules_at(bases: [Str]) -> Rules { Rules { bases: bases.map(code => airport(code)) } }
 pub fn usual_rules() -> Rules { rules_at(["ORD", "ATL"]) }
 
-// Makes a leg from clock times, so that 630 means 06:30.
+// Makes a leg from clock times, so that 630 means 06:30, and 2430 means 00:30+1.
 pub fn leg(from: Str, to: Str, departs: Int, arrives: Int) -> Leg {
   Leg { from: airport(from), to: airport(to), departs: minute(departs), arrives: minute(arrives) }
 }

@@ -45,3 +45,13 @@ test "a long note stays out of the other planner's column" {
   text = board(List.filled(11, [1, 3]), [[1, 3], [4, 5]])
   expect text.lines().any(line => line.contains("10 must ride") and line.ends_with(" Pairing B"))
 }
+
+test "times past midnight leave the columns aligned" {
+  legs = [leg("ORD", "STL", 2300, 2425), leg("STL", "ORD", 2500, 2610)]
+  plan = plan_of(Day.new(legs, usual_rules()), [[1, 2]])
+  expect render("ann", plan, "bo", plan).contains("""
+    Pairing A                               Pairing A
+       1  ORD 23:00 - STL 00:25+1              1  ORD 23:00 - STL 00:25+1
+       2  STL 01:00+1 - ORD 02:10+1            2  STL 01:00+1 - ORD 02:10+1
+    """)
+}

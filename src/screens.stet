@@ -1,5 +1,5 @@
 // The text that planners read. No text here ends in a newline.
-import ./day { Bases, Day, Leg }
+import ./day { Bases, Day, Leg, minutes_per_day }
 import ./duty { Duty, DutyRule, duty_of }
 import ./pairing { Fault, Pairing, Step, is_legal }
 import ./plan { ChangeError, Letter, Plan, letter_count }
@@ -7,7 +7,11 @@ import ./score { crews_flying, uncovered_legs }
 
 pub fn letter_name(letter: Letter) -> Text { "{Char(u8('A' + letter))}" }
 
-fn clock(minute: Int) -> Text { "{(minute / 60).zero_pad(2)}:{(minute % 60).zero_pad(2)}" }
+fn clock(minute: Int) -> Text {
+  time = "{(minute / 60 % 24).zero_pad(2)}:{(minute % 60).zero_pad(2)}"
+  if minute < minutes_per_day { time } else { "{time}+{minute / minutes_per_day}" }
+}
+
 fn hours(minutes: Int) -> Text { "{minutes / 60}h{(minutes % 60).zero_pad(2)}" }
 
 fn leg_line(label: Str, leg: Leg) -> Text {

@@ -1,4 +1,5 @@
-import ./samples { plan_of, rules_at, small_day }
+import ./day { Rules }
+import ./samples { leg, plan_of, rules_at, small_day, usual_rules }
 
 expect timetable(plan_of(small_day(), [[4, 5], [-4, 6]])) == """
   6 legs. The crew bases are ORD and ATL.
@@ -42,3 +43,26 @@ expect plan_report(plan_of(small_day(), [[1, 3, -4, 5], [], [4, 1], [3]])) == ""
      !  2 crews on leg 3: 1 must ride
   Uncovered legs: 2 6
   """
+
+test clock {
+  0    => "00:00"
+  1439 => "23:59"
+  1440 => "00:00+1"
+  2879 => "23:59+1"
+  2880 => "00:00+2"
+}
+
+test "turns and duty count across midnight" {
+  legs = [leg("ORD", "STL", 1800, 2000), leg("STL", "ORD", 2400, 4759)]
+  day = Day.new(legs, Rules { ..usual_rules(), min_turn_minutes: 240 })
+  expect pairing_report(plan_of(day, [[1, 2]]), 0) == """
+    Pairing A is accepted.
+       1  ORD 18:00 - STL 20:00
+       2  STL 00:00+1 - ORD 23:59+1
+          29h59 on duty, 25h59 flying, 2 legs flown
+       !  breach: over 9h00 on duty
+       !  breach: over 6h00 flying
+    """
+  expect pairing_report(plan_of(day, [[2, 1]]), 0)
+    .contains("leg 1 leaves at 18:00, but after leg 2 the crew is ready at 03:59+2")
+}
