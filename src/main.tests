@@ -73,6 +73,7 @@ test "two planners get the same legs, and a third client gets no seat" with scen
     legs = "{screens.timetable(Plan.new(flight_day(1)))}\n"
     expect send("ann", "legs\n") == legs
     expect send("bo", "legs\n") == legs
+    expect legs.ends_with("\nOut of reach: 14 16 17\n")
 
     expect join("cy") == "error: both seats are taken\n"
     expect send("cy", "plan\n") == "error: you need a seat first. Type join NAME\n"

@@ -1,9 +1,10 @@
-// Compares edits, acceptance and scoring with a plain model, which calls none of the game's rules.
-// The model's pairings also try the scoreboard's layout.
+// Compares edits, acceptance, scoring and reach with a plain model, which calls none of the game's
+// rules. The model's pairings also try the scoreboard's layout.
 import random { Rng }
-import ./day { Leg }
+import ./day { Day, Leg, Rules }
 import ./plan { Change }
-import ./samples { adding, pairing_of, plan_of, small_day }
+import ./reach
+import ./samples { adding, airport, pairing_of, plan_of, small_day, usual_rules }
 import ./score
 import ./scoreboard
 import ./timetable { DayNumber, flight_day }
@@ -11,20 +12,20 @@ import ./timetable { DayNumber, flight_day }
 // A pairing is a list of leg numbers, and a negative one is a deadhead.
 fn leg_of(legs: [Leg], number: Int) -> Leg { legs[number.abs() - 1] }
 
-fn is_accepted(legs: [Leg], pairing: [Int]) -> Bool {
+fn is_accepted(legs: [Leg], pairing: [Int], rules: Rules) -> Bool {
   home = leg_of(legs, pairing[0]).from
   var place = home, ready = 0
   for number in pairing {
     leg = leg_of(legs, number)
     if leg.from != place or leg.departs < ready { return false }
     place = leg.to
-    ready = leg.arrives + 30
+    ready = leg.arrives + rules.min_turn_minutes
   }
 
-  place == home and home.code() is "ORD" | "ATL"
+  place == home and rules.bases.has(home)
 }
 
-fn penalty(legs: [Leg], pairings: [List<Int>]) -> Int {
+fn penalty(legs: [Leg], pairings: [List<Int>], rules: Rules) -> Int {
   var covered = Set<Int>(), points = 0
   for pairing in pairings {
     var minutes_flying = 0, legs_flown = 0
@@ -37,7 +38,9 @@ fn penalty(legs: [Leg], pairings: [List<Int>]) -> Int {
     }
 
     duty = leg_of(legs, pairing[pairing.size - 1]).arrives - leg_of(legs, pairing[0]).departs
-    points += 70 * (Int(duty > 540) + Int(minutes_flying > 360) + Int(legs_flown > 4))
+    points += 70 * Int(duty > rules.max_minutes_on_duty)
+    points += 70 * Int(minutes_flying > rules.max_minutes_flying)
+    points += 70 * Int(legs_flown > rules.max_legs_flown)
   }
 
   points + 100 * (legs.size - covered.size)
@@ -60,23 +63,87 @@ fn wander(edit rng: Rng, legs: [Leg]) -> List<Int> {
   pairing
 }
 
-test "acceptance and scores agree with the model" (day_number: DayNumber, seed: u32) {
-  day = flight_day(day_number)
+fn expect_same_scores(day: Day, rules: Rules, seed: u32) {
   legs = day.legs.values
   var rng = random.new(seed), accepted = List<List<Int>>()
   for _ in 0..60 {
     pairing = wander(edit rng, legs)
-    expect (plan_of(day, [pairing]).first_draft() is none) == is_accepted(legs, pairing)
-    if is_accepted(legs, pairing) and accepted.size < 26 {
+    expect (plan_of(day, [pairing]).first_draft() is none) == is_accepted(legs, pairing, rules)
+    if is_accepted(legs, pairing, rules) and accepted.size < 26 {
       accepted.push(pairing)
-      expect score.score(plan_of(day, accepted)).points() == penalty(legs, accepted)
+      expect score.score(plan_of(day, accepted)).points() == penalty(legs, accepted, rules)
     }
+  }
+}
+
+test "acceptance and scores agree with the model" (day_number: DayNumber, seed: u32) {
+  rules = Rules {
+    bases: [airport("ORD"), airport("ATL")],
+    min_turn_minutes: 30,
+    max_minutes_on_duty: 540,
+    max_minutes_flying: 360,
+    max_legs_flown: 4,
+  }
+
+  expect_same_scores(flight_day(day_number), rules, seed)
+}
+
+// Makes up to 16 legs between four airports, and rules for them. Times are whole hours, so that
+// legs often tie, and often just meet a turn or a limit.
+fn any_day(seed: u32) -> Day {
+  var rng = random.new(seed)
+  var airports = ["AAA", "BBB", "CCC", "DDD"][..].map(code => airport(code))
+  var legs = List<Leg>()
+  for _ in 0..rng.between(1, 16) {
+    rng.shuffle(edit airports)
+    departs = 12 * 60 + 60 * rng.below(24)
+    arrives = departs + 60 * rng.between(1, 3)
+    legs.push(Leg { from: airports[0], to: airports[1], departs, arrives })
+  }
+
+  rng.shuffle(edit airports)
+  Day.new(legs, Rules {
+    bases: copy airports[..rng.between(1, 3)],
+    min_turn_minutes: 60 * rng.between(1, 3) + rng.between(-1, 1),
+    max_minutes_on_duty: 60 * rng.between(1, 24),
+    max_minutes_flying: 60 * rng.between(1, 8),
+    max_legs_flown: rng.between(1, 4),
+  })
+}
+
+test "acceptance and scores agree with the model under other rules" (seed: u32) {
+  day = any_day(seed)
+  expect_same_scores(day, day.rules, seed)
+}
+
+// Tries every way of going on from `pairing`, and notes the legs of those that are accepted.
+fn try_all(legs: [Leg], rules: Rules, pairing: [Int], edit held: Set<Int>) {
+  if is_accepted(legs, pairing, rules) { held.extend(pairing) }
+  last = leg_of(legs, pairing[pairing.size - 1])
+  for at, next in legs {
+    if next.from == last.to and next.departs >= last.arrives {
+      try_all(legs, rules, pairing + [at + 1], edit held)
+    }
+  }
+}
+
+test "the legs out of reach are those that trying every pairing leaves" (
+  day_number: DayNumber,
+  seed: u32,
+) {
+  for day in [flight_day(day_number), any_day(seed)] {
+    numbers = List.filled_by(day.legs.size(), at => at + 1)
+    var held = Set<Int>()
+    for number in numbers { try_all(day.legs.values, day.rules, [number], edit held) }
+    expect reach.out_of_reach(day) == numbers.filter(number => not held.has(number))
   }
 }
 
 // Returns up to 26 accepted pairings, of so few kinds that many crews share a leg.
 fn crowded_pairings(edit rng: Rng, legs: [Leg]) -> List<List<Int>> {
-  kinds = List.filled_by(30, _ => wander(edit rng, legs)).filter(each => is_accepted(legs, each))
+  kinds = List
+    .filled_by(30, _ => wander(edit rng, legs))
+    .filter(each => is_accepted(legs, each, usual_rules()))
   List.filled_by(rng.below(27), _ => copy rng.choice(kinds.first_items(2))).filter_map(each => each)
 }
 

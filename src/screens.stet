@@ -3,6 +3,7 @@ import ./day { Bases, Day, Leg, minutes_per_day }
 import ./duty { Duty, DutyRule, duty_of }
 import ./pairing { Fault, Pairing, Step, is_legal }
 import ./plan { ChangeError, Letter, Plan, letter_count }
+import ./reach { out_of_reach }
 import ./score { crews_flying, uncovered_legs }
 
 pub fn letter_name(letter: Letter) -> Text { "{Char(u8('A' + letter))}" }
@@ -38,7 +39,8 @@ pub fn base_names(bases: Bases) -> Text {
   if last == 0 { codes[0] } else { "{codes[..last].join(", ")} and {codes[last]}" }
 }
 
-// Lists the day's legs, each with the plan's pairings that use it.
+// Lists the day's legs, each with the plan's pairings that use it, and then those that no
+// accepted pairing can hold.
 pub fn timetable(plan: Plan) -> Text {
   legs = plan.day.legs
   bases = plan.day.rules.bases
@@ -56,6 +58,8 @@ pub fn timetable(plan: Plan) -> Text {
     lines.push(line)
   }
 
+  stranded = out_of_reach(plan.day)
+  if not stranded.is_empty() { lines.push("Out of reach: {spaced(stranded)}") }
   lines.join("\n")
 }
 

@@ -9,6 +9,7 @@ expect timetable(plan_of(small_day(), [[4, 5], [-4, 6]])) == """
      4  ORD 09:00 - ATL 11:00  A  dB
      5  ATL 14:00 - ORD 16:00  A
      6  ATL 14:01 - ORD 16:01  B
+  Out of reach: 2
   """
 
 fn heading_at(bases: [Str]) -> Text { timetable(Plan.new(small_day(rules_at(bases)))).lines()[0] }
