@@ -1,3 +1,4 @@
+import random { Rng }
 import ./samples { leg, rules_at }
 
 // The number of the line that's refused, and why.
@@ -129,4 +130,89 @@ test "a day has 99 legs at most, and a file has 366 days at most" {
   expect refusal("bases DEN\nday\n{flight.repeat(100)}") == (102, :too_many_legs)
   expect parse("bases DEN\n{"day\n{flight}".repeat(366)}").size == 366
   expect refusal("bases DEN\n{"day\n{flight}".repeat(367)}") == (734, :too_many_days)
+}
+
+// Writes a line's words in a random style, sometimes followed by a line to skip.
+fn styled(edit rng: Rng, line: Str) -> Text {
+  var text = ""
+  for word in line.words() {
+    text.add(if rng.below(2) == 0 { word.lower_ascii() } else { word.upper_ascii() })
+    text.add([" ", ",", "\t", " ,\t,"][rng.below(4)])
+  }
+
+  text + ["\n", "\r\n", "\n,,\n", "\n#day\r\n"][rng.below(4)]
+}
+
+fn written(minutes: Int) -> Text { "{minutes / 60}:{(minutes % 60).zero_pad(2)}" }
+fn written_time(minute: Int) -> Text { written(minute % 1440) + "+1".repeat(minute / 1440) }
+
+fn leg_line(leg: Leg) -> Text {
+  "{leg.from.code()} {written_time(leg.departs)} {leg.to.code()} {written_time(leg.arrives)}"
+}
+
+// A line for each of the five settings, with the bases first.
+fn setting_lines(rules: Rules) -> List<Text> {
+  [
+    "bases {rules.bases.map(base => base.code()).join(" ")}",
+    "turn {rules.min_turn_minutes}",
+    "duty {written(rules.max_minutes_on_duty)}",
+    "flying {written(rules.max_minutes_flying)}",
+    "legs {rules.max_legs_flown}",
+  ]
+}
+
+fn any_airports(edit rng: Rng) -> List<Airport> {
+  var airports = rules_at(["DAY", "DEN", "SLC", "PHX", "BOI", "ORD", "AAA", "ZZZ"]).bases
+  rng.shuffle(edit airports)
+  airports
+}
+
+fn any_rules(edit rng: Rng) -> Rules {
+  Rules {
+    bases: copy any_airports(edit rng)[..rng.between(1, 8)],
+    min_turn_minutes: rng.between(5, 240),
+    max_minutes_on_duty: rng.between(60, 2880),
+    max_minutes_flying: rng.between(60, 2880),
+    max_legs_flown: rng.between(1, 99),
+  }
+}
+
+// There are only 12 times to leave at, so legs often tie.
+fn any_leg(edit rng: Rng) -> Leg {
+  airports = any_airports(edit rng)
+  departs = 257 * rng.below(12)
+  Leg { from: airports[0], to: airports[1], departs, arrives: rng.between(departs + 1, 2879) }
+}
+
+test "a schedule is read as it was written, with nothing dropped, added or altered" (seed: u32) {
+  var rng = random.new(seed), text = ""
+  var common: List<Text> = ["", "turn 30", "duty 9:00", "flying 6:00", "legs 4"]
+  for at, line in setting_lines(any_rules(edit rng)) {
+    if at > 0 and rng.below(2) == 0 { continue }
+    common[at] = line
+    text.add(styled(edit rng, line))
+  }
+
+  var expected = List<(List<Leg>, List<Text>)>()
+  for _ in 0..rng.between(1, 4) {
+    legs = List.filled_by(rng.between(1, 99), _ => any_leg(edit rng))
+    var lines = legs.map(each => leg_line(each)), settings = copy common
+    for at, line in setting_lines(any_rules(edit rng)) {
+      if rng.below(2) == 0 { continue }
+      settings[at] = line
+      lines.insert(rng.between(0, lines.size), line)
+    }
+
+    text.add(styled(edit rng, "day"))
+    for line in lines { text.add(styled(edit rng, line)) }
+
+    var in_order = List<Leg>()
+    for slot in 0..12 {
+      in_order.append(legs.filter(each => each.departs == 257 * slot))
+    }
+
+    expected.push((in_order, settings))
+  }
+
+  expect parse(text).map(day => (copy day.legs.values, setting_lines(day.rules))) == expected
 }
