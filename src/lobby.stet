@@ -226,7 +226,7 @@ pub fn Lobby.describe_day(
   }
 
   next = if has_committed { "You have committed." } else { "Type legs to start." }
-  "Day {day_number} has {leg_count} legs. {rival} {next}"
+  "Day {day_number} has {leg_count.with_noun("leg", "legs")}. {rival} {next}"
 }
 
 // After the reveal

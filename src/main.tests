@@ -1,6 +1,8 @@
 // These tests run the real main on a simulated network and clock.
 import tasks
-import server/scenarios { checkpoint, close, send_sigterm, wait, write_bytes }
+import server/scenarios {
+  checkpoint, close, remove_file, run_command, send_sigterm, wait, write_bytes,
+}
 import ./plan { Plan }
 import ./screens
 import ./timetable { flight_day }
@@ -639,4 +641,216 @@ test "help and rules need no seat" with scenarios {
     expect send("ann", "help\n").starts_with("join NAME")
     expect send("ann", "rules\n").contains("9h00 on duty, 6h00 flying, 4 legs flown")
   })
+}
+
+// An airline's own schedule
+
+const spring = """
+  # Spring schedule
+  bases DEN SLC
+  turn 40
+  duty 12:00
+  flying 8:00
+  day
+  SLC 06:00 DEN 07:30
+  DEN 06:00 BOI 08:00
+  BOI 05:30 DEN 07:25
+  BOI 08:40 DEN 10:35
+  BOI 08:39 DEN 10:30
+  PHX 22:40 SLC 00:20+1
+  SLC 18:40 PHX 20:20
+  DEN 16:30 SLC 18:00
+
+  Day,,,
+  msp,0:45+1,ord,2:10+1
+  ord,23:00,msp,0:25+1
+  bases,ord,,
+  turn,20,,
+  legs,1,,
+  day
+  DAY 07:00 DEN 09:50
+  """
+
+// Starts a server on the schedule, and seats Ann and Bo.
+fn with_schedule(contents: [u8], flags: [Str], scenario: fn()) {
+  settings = ["--listen", "127.0.0.1:8090", "--schedule", "spring.txt"][..] + flags
+  scenarios.run(main, settings: settings, files: [("spring.txt", contents)], () => {
+    seat_both()
+    scenario()
+  })
+}
+
+test "both planners get the schedule's first day, with its bases and limits" with scenarios {
+  contents = each(
+    copy spring.bytes,
+    concat(["\u{feff}", spring.replace("\n", "\r\n"), "\r\n"]),
+    concat(["# Z", [0xfc], "rich\n", spring]),
+  )
+  with_schedule(contents, [], () => {
+    for name in ["ann", "bo"] {
+      expect send(name, "legs\n") == """
+        8 legs. The crew bases are DEN and SLC.
+           1  BOI 05:30 - DEN 07:25
+           2  SLC 06:00 - DEN 07:30
+           3  DEN 06:00 - BOI 08:00
+           4  BOI 08:39 - DEN 10:30
+           5  BOI 08:40 - DEN 10:35
+           6  DEN 16:30 - SLC 18:00
+           7  SLC 18:40 - PHX 20:20
+           8  PHX 22:40 - SLC 00:20+1
+        Out of reach: 1 4
+
+        """
+    }
+
+    for name in ["ann", "bo", "visitor"] {
+      rules = send(name, "rules\n")
+      expect rules.contains("(DEN and SLC are bases)") and rules.contains("at least 40 minutes")
+      expect rules.contains(": 12h00 on duty, 8h00 flying, 4 legs flown\n")
+    }
+  })
+}
+
+// Expects the reply to Ann's or Bo's edit to have this verdict and this ending.
+fn expect_report(name: Str, line: Str, verdict: Str, ending: Str) {
+  reply = send(name, "{line}\n")
+  expect reply.lines()[0].contains(" is {verdict}") and reply.ends_with("{ending}\n")
+}
+
+test "pairings are checked by the schedule's rules" with scenarios {
+  with_schedule(spring, [], () => {
+    too_soon = "leg 4 leaves at 08:39, but after leg 3 the crew is ready at 08:40"
+    expect_report("ann", "add A 3 4", "a draft", too_soon)
+    expect_report("ann", "add B 3 5", "accepted", "2 crews on leg 3: 1 must ride")
+    expect_report("ann", "add C 2 6", "accepted", "12h00 on duty, 3h00 flying, 2 legs flown")
+    too_long = "18h20 on duty, 6h20 flying, 4 legs flown\n   !  breach: over 12h00 on duty"
+    expect_report("ann", "add C 7 8", "accepted", too_long)
+    not_back = "it ends at DEN, and has to get back to SLC\n   !  2 crews on leg 2: 1 must ride"
+    expect_report("ann", "add D 2", "a draft", not_back)
+  })
+}
+
+test "the next day brings its own rules, and leaves the last result as it was" with scenarios {
+  with_schedule(spring, [], () => {
+    _ = send("ann", "add A 3 5\nadd B 2 6\nadd C 7 8\ncommit\n")
+    verdict = "ann wins, with 200 penalty points to 270.\n"
+    expect send("bo", "add A 3 5\nadd B 2 6 7 8\ncommit\n").contains(verdict)
+    expect send("ann", "again\n").contains(verdict)
+    result = send("bo", "result\n").trim_prefix("* ann wants to play again\n")
+    expect result.contains("breach: over 12h00 on duty") and result.ends_with(verdict)
+
+    for reply in [send("bo", "again\n"), receive("ann")] {
+      expect reply.starts_with("Day 2 has 2 legs.")
+    }
+
+    rules = send("ann", "rules\n")
+    expect rules.contains("(ORD is the base)") and rules.contains("at least 20 minutes")
+    expect rules.contains(": 12h00 on duty, 8h00 flying, 1 leg flown\n")
+    expect send("bo", "result\n") == result
+  })
+}
+
+test "a day that runs past midnight is played and scored" with scenarios {
+  with_schedule(spring, ["--day", "2"], () => {
+    expect send("ann", "legs\n").lines() == [
+      "2 legs. The crew base is ORD.",
+      "   1  ORD 23:00 - MSP 00:25+1",
+      "   2  MSP 00:45+1 - ORD 02:10+1",
+    ]
+    too_many = "3h10 on duty, 2h50 flying, 2 legs flown\n   !  breach: over 1 leg flown"
+    expect_report("ann", "add A 1 2", "accepted", too_many)
+    draft = send("bo", "add A 2 1\n")
+    expect draft.starts_with("Pairing A is a draft")
+    expect draft.contains("leg 1 leaves at 23:00, but after leg 2 the crew is ready at 02:30+1\n")
+
+    _ = send("bo", "clear A\nadd A 1 d2\nadd B d1 2\ncommit\n")
+    expect send("ann", "commit\n").contains("bo wins, with 60 penalty points to 70.")
+  })
+}
+
+test "day 1 follows the schedule's last, even if the file is gone" with scenarios {
+  with_schedule(spring, ["--day", "3"], () => {
+    remove_file("spring.txt")
+    expect send("ann", "legs\n").lines() == [
+      "1 leg. The crew bases are DEN and SLC.",
+      "   1  DAY 07:00 - DEN 09:50",
+      "Out of reach: 1",
+    ]
+    rules = send("ann", "rules\n")
+    expect rules.contains("at least 40 minutes") and rules.contains(", 4 legs flown\n")
+    expect send("bo", "add A 1\nclear A\n").starts_with("Pairing A is a draft")
+
+    _ = send("ann", "commit\n")
+    expect send("bo", "commit\nagain\n").contains("It's a draw, with 100 penalty points each.")
+    for reply in [send("ann", "again\n"), receive("bo")] {
+      expect reply.contains("Day 1 has 8 legs.")
+    }
+  })
+}
+
+test "a schedule of one day plays it again, with empty plans" with scenarios {
+  with_schedule("bases DEN\nday\nDEN 6:00 BOI 8:00", [], () => {
+    for name in ["ann", "bo"] { _ = send(name, "commit\n") }
+    _ = send("ann", "again\n")
+    expect send("bo", "again\n")
+      .ends_with("Day 1 has 1 leg. Your rival is ann. Type legs to start.\n")
+  })
+}
+
+// Expects the server to refuse to start, and returns what it says is wrong.
+fn complaint(contents: [u8], flags: Str = "--schedule spring.txt") -> Text {
+  var message = ""
+  scenarios.run(main, autostart: false, files: [("spring.txt", contents)], () => {
+    ended = run_command("--listen 127.0.0.1:8090 {flags}")
+    expect ended.exit_code == 2 and ended.stdout == ""
+    message = ended.stderr
+  })
+
+  message
+}
+
+test "a schedule with a wrong line is refused, with that line's number" with scenarios {
+  (number, line, expected) = each(
+    (12, "PHX 22:40 SLC 00:20", "line 12: a leg must land later than it leaves"),
+    (7, "SLC 06:00 SLC 07:30", "line 7: a leg's two airports must differ"),
+    (7, "SLC 24:00 DEN 07:30+1", "line 7: a time is 0:00 to 23:59"),
+    (7, "SLC 06:00 DEN 07:30 737", "line 7: expected day by itself, a setting, or a leg"),
+    (3, "turn 4", "line 3: the setting turn takes one number of minutes, from 5 to 240"),
+    (21, "turn 25", "line 21: the setting turn is given twice"),
+    (23, "", "line 22: this day has no legs"),
+    (2, "", "line 6: this day has no bases"),
+  )
+  var lines = spring.lines()
+  lines[number - 1] = line
+  expect complaint(lines.join("\n")).contains("spring.txt, {expected}")
+}
+
+test "a day that isn't there, an empty file and a missing one are refused" with scenarios {
+  (contents, flags, expected) = each(
+    (spring, "--schedule spring.txt --day 4", "spring.txt: there is no day 4"),
+    ("", "--schedule spring.txt", "spring.txt: the schedule has no days"),
+    (spring, "--schedule fall.txt", "fall.txt\": no such file"),
+  )
+  message = complaint(contents, flags)
+  expect message.contains(expected) and not message.contains("line")
+}
+
+// One day of five-minute legs, back and forth between two airports.
+fn shuttle(leg_count: Int) -> Text {
+  legs = List.filled_by(leg_count, at => {
+    (from, to) = if at % 2 == 0 { ("AAA", "BBB") } else { ("BBB", "AAA") }
+    "{from} {at / 6}:{at % 6}0 {to} {at / 6}:{at % 6}5\n"
+  })
+
+  "bases AAA\nturn 5\nday\n{legs.join("")}"
+}
+
+test "legs answers on a day with too many pairings to try" with scenarios {
+  with_schedule(shuttle(99), [], () => {
+    expect send("ann", "legs\n").ends_with("  99  AAA 16:20 - BBB 16:25\nOut of reach: 99\n")
+  })
+}
+
+test "a day's 100th leg is refused" with scenarios {
+  expect complaint(shuttle(100)).contains("spring.txt, line 103: a day can have 99 legs at most")
 }

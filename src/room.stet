@@ -8,9 +8,10 @@ import ./help
 import ./lobby { ClientId, Lobby, Output }
 import ./plan { Plan, is_all_legal }
 import ./play
+import ./schedule { Schedule }
 import ./score { penalty }
 import ./scoreboard
-import ./timetable { DayNumber, day_count }
+import ./timetable { DayNumber }
 
 // Something that a client did.
 pub type Event = connect | disconnect | command(Command) | typo(ParseError)
@@ -21,7 +22,8 @@ pub fn Event.of_line(line: Str) -> Event? {
   :command(try parsed)
 }
 
-pub type Room { day_number: DayNumber, duel: Duel, lobby: Lobby = Lobby.new() }
+pub type Room { schedule: Schedule, day_number: DayNumber, duel: Duel, lobby: Lobby = Lobby.new() }
+  claim @day_number <= @schedule.day_count()
   // Until the reveal, an open seat has no plan for a newcomer to read, and hasn't committed.
   claim @duel.is_revealed() or @lobby.is_taken(:first) or @duel.is_blank(:first)
   claim @duel.is_revealed() or @lobby.is_taken(:second) or @duel.is_blank(:second)
@@ -29,10 +31,12 @@ pub type Room { day_number: DayNumber, duel: Duel, lobby: Lobby = Lobby.new() }
 // Whether nothing is left over from an earlier event.
 pub spec fn Room.is_idle(self) -> Bool { @lobby.outputs.size == 0 }
 
-pub fn Room.new(day_number: DayNumber) -> Room {
+pub fn Room.new(take schedule: Schedule, day_number: DayNumber) -> Room {
+  proved require day_number <= schedule.day_count()
   claim result.is_idle()
 
-  Room { day_number, duel: Duel.new(timetable.flight_day(day_number)) }
+  duel = Duel.new(schedule.day(day_number))
+  Room { schedule, day_number, duel }
 }
 
 // This is the only way into the room, and its result is all that clients are sent.
@@ -185,15 +189,15 @@ fn Room.ask_for_next_day(edit self, seat: Seat) {
 }
 
 fn Room.start_next_day(edit self) {
-  claim @day_number == (old @day_number) % day_count + 1 and not @duel.is_revealed()
+  claim @day_number == (old @day_number) % @schedule.day_count() + 1 and not @duel.is_revealed()
   claim every each: Seat {
     @duel.is_blank(each)
       and @lobby.has_same_holder(old @lobby, each)
       and @lobby.result_at(each) == (old @lobby).result_at(each)
   }
 
-  @day_number = @day_number % day_count + 1
-  @duel = Duel.new(timetable.flight_day(@day_number))
+  @day_number = @day_number % @schedule.day_count() + 1
+  @duel = Duel.new(@schedule.day(@day_number))
   for seat in Seat.all { @lobby.announce_day(seat, @situation(seat)) }
 }
 

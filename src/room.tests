@@ -40,7 +40,7 @@ fn Room.receive(edit self, client: ClientId, line: Str) -> List<(ClientId, Text)
 test "whatever clients do, legs go only to whoever asked, until the reveal" (
   actions: List<(Client, Action)>,
 ) {
-  var room = Room.new(1)
+  var room = Room.new(:made_up, 1)
   for client in 0..2 { _ = room.receive(ClientId(client), "join planner{client}") }
 
   for (number, action) in actions {
@@ -72,7 +72,7 @@ test "whatever clients do, legs go only to whoever asked, until the reveal" (
 }
 
 test "the day after the last is the first" {
-  var room = Room.new(day_count)
+  var room = Room.new(:made_up, 9999)
   room.start_next_day()
   expect room.day_number == 1
 }

@@ -64,7 +64,8 @@ pub fn only_its_planner_edits_a_plan(
   // After the reveal, the duel stays as it is until the next day's replaces it.
   claim if before.duel.is_revealed() {
     identical(room.duel, before.duel)
-      or (room.day_number == before.day_number % 9999 + 1 and room.duel.is_blank(seat))
+      or (room.day_number == before.day_number % before.schedule.day_count() + 1
+        and room.duel.is_blank(seat))
   }
 
   _ = room.handle(client, event, now, () => key)

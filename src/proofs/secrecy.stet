@@ -7,7 +7,8 @@
 part of room
 
 spec fn Room.differs_only_in_plan(self, other: Room, secret: Seat) -> Bool {
-  @day_number == other.day_number
+  identical(@schedule, other.schedule)
+    and @day_number == other.day_number
     and identical(@lobby, other.lobby)
     and @duel.looks_the_same(other.duel, secret.rival())
 }
