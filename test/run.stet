@@ -1,6 +1,8 @@
-// Plays a duel on the built server, with the largest plans and among badly behaved clients.
+// Plays duels on the built server, with the largest plans and schedule, and among badly behaved
+// clients.
 // PROGRAM is the server's path, and PORT is a free port.
 import exec
+import io
 import net
 import settings
 import streams { LineReader }
@@ -23,6 +25,11 @@ fn for_every_pairing(verb: Str, legs: Str) -> Text {
 }
 
 fn main() {
+  play_made_up_day()
+  play_largest_schedule()
+}
+
+fn play_made_up_day() {
   program = Env.get("PROGRAM") else panic("PROGRAM isn't set")
   port = settings.port("PORT") else panic("PORT isn't set")
   command = exec.any_program(program, ["--listen", "127.0.0.1:{port}", "--day", "1"])
@@ -61,6 +68,59 @@ fn main() {
   )
   ann.ask("commit\n", "bo wins, with 2000 penalty points to 4900.")
   bo.ask("", "bo wins, with 2000 penalty points to 4900.")
+
+  if exec.stop(server, :term, 10s) is not :exited(0) { panic("the server didn't stop cleanly") }
+}
+
+// Has 366 days of 99 legs, which run past midnight, and 8 bases. Commas pad it to `size` bytes.
+fn largest_schedule(size: Size) -> Text {
+  legs = List.filled_by(99, at => {
+    (from, to) = if at % 2 == 0 { ("AAA", "BBB") } else { ("BBB", "AAA") }
+    "{from} {at / 6}:{at % 6}0+1 {to} {at / 6}:{at % 6}5+1\n"
+  })
+
+  days = "day\n{legs.join("")}".repeat(366)
+  "bases CCC DDD EEE FFF GGG HHH III AAA\nturn 5\n{days}".pad_end(size, ',')
+}
+
+fn play_largest_schedule() {
+  program = Env.get("PROGRAM") else panic("PROGRAM isn't set")
+  port = settings.port("PORT") else panic("PORT isn't set")
+  command = exec.any_program(program, [
+    "--listen",
+    "127.0.0.1:{port}",
+    "--schedule",
+    "largest.txt",
+    "--day",
+    "366",
+  ])
+
+  io.save("largest.txt", largest_schedule((2 << 20) + 1))
+  :started(refuser) =
+    exec.start(command, exec.Start { output: :pipe }) else panic("the server didn't start")
+  if Exec.stream(refuser, :output)?.next() is not none { panic("a file over 2 MiB was taken") }
+  if Exec.wait(refuser) is not :exited(2) { panic("the refusal's status wasn't 2") }
+
+  io.save("largest.txt", largest_schedule(2 << 20))
+  :started(server) = exec.start(command, exec.Start { output: :pipe, error: :inherit })
+    else panic("the server didn't start")
+  if Exec.stream(server, :output)?.next() is none { panic("the server didn't start") }
+
+  var ann = Client { socket: net.connect("127.0.0.1", port) }
+  var bo = Client { socket: net.connect("127.0.0.1", port) }
+  ann.ask("join ann\n", "Day 366 has 99 legs")
+  bo.ask("join bo\n", "Your rival is ann")
+
+  backward = List.filled_by(99, at => "{99 - at}").join(" ")
+  ann.ask(for_every_pairing("add", backward) + "plan\n", "Uncovered legs: none")
+  ann.ask("legs\n", "Out of reach: 99")
+
+  // One leg is uncovered, 25 extra crews ride each of the other 98, and each pairing has 3
+  // breaches.
+  round_trips = for_every_pairing("add", List.filled_by(98, at => "{at + 1}").join(" "))
+  ann.ask("{for_every_pairing("clear", "")}{round_trips}commit\n", "Your plan is committed")
+  bo.ask("{round_trips}commit\nagain\n", "It's a draw, with 79060 penalty points each.")
+  ann.ask("again\n", "Day 1 has 99 legs")
 
   if exec.stop(server, :term, 10s) is not :exited(0) { panic("the server didn't stop cleanly") }
 }
