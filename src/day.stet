@@ -11,7 +11,7 @@ pub fn Airport.parse(word: Str) -> Airport? {
   Airport { letters: [first.upper_ascii(), second.upper_ascii(), third.upper_ascii()] }
 }
 
-pub fn Airport.code(self) -> Text { @letters.utf8_lossy() }
+pub fn Airport.code(self) -> Str { @letters.utf8() else never }
 
 pub type Bases = List<Airport> where 1 <= it.size <= 8
 pub type TurnMinutes = Int where 5 <= it <= 240
