@@ -44,13 +44,22 @@ pub const max_legs = 99
 // A day never changes once it's made, so a leg keeps its id and its number.
 pub type Day { pub readonly legs: IdMap<Leg>, pub readonly rules: Rules }
   claim @legs.size() <= max_legs
+  claim every later in 0..@legs.size() {
+    every earlier in 0..later { @legs.values[earlier].departs <= @legs.values[later].departs }
+  }
 
 // Numbers the legs from 1, in order of departure.
 pub fn Day.new(schedule: [Leg], rules: Rules) -> Day {
   proved require schedule.size <= max_legs
 
   var legs = IdMap<Leg>.new()
-  for leg in schedule.sorted_by(each => each.departs) { _ = legs.add(leg) }
+  in_order = schedule.sorted_by(each => each.departs)
+  for at, leg in in_order {
+    invariant legs.values == in_order[..at]
+
+    _ = legs.add(leg)
+  }
+
   Day { legs, rules }
 }
 

@@ -36,13 +36,13 @@ pub spec fn is_legal(steps: [Step], day: Day) -> Bool {
     and day.legs.at(steps[steps.size - 1].leg).to == day.legs.at(steps[0].leg).from
 }
 
-spec fn is_chain(steps: [Step], day: Day) -> Bool {
+pub spec fn is_chain(steps: [Step], day: Day) -> Bool {
   (every step in steps { day.legs.has(step.leg) }) and every i in 1..steps.size {
     connects(day.legs.at(steps[i - 1].leg), day.legs.at(steps[i].leg), day)
   }
 }
 
-spec fn connects(previous: Leg, next: Leg, day: Day) -> Bool {
+pub spec fn connects(previous: Leg, next: Leg, day: Day) -> Bool {
   next.from == previous.to and next.departs >= previous.arrives + day.rules.min_turn_minutes
 }
 
