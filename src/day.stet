@@ -51,6 +51,10 @@ pub type Day { pub readonly legs: IdMap<Leg>, pub readonly rules: Rules }
 // Numbers the legs from 1, in order of departure.
 pub fn Day.new(schedule: [Leg], rules: Rules) -> Day {
   proved require schedule.size <= max_legs
+  claim result.rules == rules
+
+  // No leg is dropped, added or altered, and legs that leave together keep their order.
+  claim keeps_ties(result.legs.values, schedule, (one, other) => one.departs < other.departs)
 
   var legs = IdMap<Leg>.new()
   in_order = schedule.sorted_by(each => each.departs)

@@ -1,6 +1,6 @@
 // The room where the duel is played. It joins the lobby to the duel, and answers each client's
 // lines. It knows nothing of sockets, and is given the time and its random keys.
-part proofs/results, proofs/seats, proofs/secrecy
+part proofs/days, proofs/results, proofs/seats, proofs/secrecy
 
 import ./command { Command, Move, Name, ParseError }
 import ./duel { Duel, Seat }
@@ -24,6 +24,8 @@ pub fn Event.of_line(line: Str) -> Event? {
 
 pub type Room { schedule: Schedule, day_number: DayNumber, duel: Duel, lobby: Lobby = Lobby.new() }
   claim @day_number <= @schedule.day_count()
+  // The duel has the legs and the rules that the schedule gives its day.
+  claim if @schedule is :own(days) { identical(@duel.day, days[@day_number - 1]) }
   // Until the reveal, an open seat has no plan for a newcomer to read, and hasn't committed.
   claim @duel.is_revealed() or @lobby.is_taken(:first) or @duel.is_blank(:first)
   claim @duel.is_revealed() or @lobby.is_taken(:second) or @duel.is_blank(:second)
@@ -34,6 +36,7 @@ pub spec fn Room.is_idle(self) -> Bool { @lobby.outputs.size == 0 }
 pub fn Room.new(take schedule: Schedule, day_number: DayNumber) -> Room {
   proved require day_number <= schedule.day_count()
   claim result.is_idle()
+  claim identical(result.schedule, schedule) and result.day_number == day_number
 
   duel = Duel.new(schedule.day(day_number))
   Room { schedule, day_number, duel }
