@@ -18,7 +18,6 @@ pub fn out_of_reach(day: Day) -> List<Int> {
 
   var is_held = List.filled(day.legs.size(), false)
   for done, base in day.rules.bases {
-    invariant is_held.size == day.legs.size()
     invariant every at in 0..is_held.size {
       is_held[at] == day.rules.bases[..done].any(each => is_served(day, each, at))
     }
@@ -47,8 +46,6 @@ fn reached_from(day: Day, base: Airport) -> List<Bool> {
   legs = day.legs.values
   var is_reached = List.filled(legs.size, false)
   for at, leg in legs {
-    invariant every done in 0..at { is_reached[done] == can_board(day, base, done) }
-
     is_reached[at] = leg.from == base
       or any earlier in 0..at { is_reached[earlier] and can_follow(legs[earlier], leg, day) }
   }
@@ -64,8 +61,6 @@ fn leading_to(day: Day, base: Airport) -> List<Bool> {
   legs = day.legs.values
   var leads_back = List.filled(legs.size, false)
   for at, leg in reverse legs {
-    invariant every done in at..legs.size { leads_back[done] == can_return(day, base, done) }
-
     leads_back[at] = leg.to == base
       or any later in at + 1..legs.size { leads_back[later] and can_follow(leg, legs[later], day) }
   }

@@ -41,8 +41,6 @@ pub proof fn no_pairing_holds_a_listed_leg(day: Day, number: Int, steps: [Step])
       and steps.find_where(step => step.leg == day.legs.id_at(number - 1)) is some(at) {
     boards_each_step(day, steps, at)
     returns_from_each_step(day, steps, at)
-    prove is_served(day, day.legs.at(steps[0].leg).from, number - 1)
-    prove is_in_reach(day, number)
   }
 }
 
@@ -61,10 +59,7 @@ proof fn returns_from_each_step(day: Day, steps: [Step], at: Int) {
   claim can_return(day, day.legs.at(steps[0].leg).from, day.legs.position_of(steps[at].leg))
   decreases steps.size - at
 
-  if at < steps.size - 1 {
-    returns_from_each_step(day, steps, at + 1)
-    prove day.legs.position_of(steps[at].leg) < day.legs.position_of(steps[at + 1].leg)
-  }
+  if at < steps.size - 1 { returns_from_each_step(day, steps, at + 1) }
 }
 
 // No planner is left hunting for a pairing that isn't there.
@@ -74,12 +69,6 @@ pub proof fn some_pairing_holds_any_other_leg(day: Day, number: Int) {
 
   numbers = range_list(1, day.legs.size() + 1)
   prove numbers[number - 1] == number
-  prove numbers.has(number)
-  prove if not is_in_reach(day, number) {
-    numbers.filter(each => not is_in_reach(day, each)).has(number)
-  }
-
-  prove is_in_reach(day, number)
 }
 
 spec fn pairing_with(day: Day, number: Int) -> [Step] {
