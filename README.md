@@ -9,9 +9,10 @@ the plans side by side, and the lower penalty wins.
     stet build
     tmp/main --listen 127.0.0.1:9000 --day 1
 
-`--day` picks one of 9,999 made-up days, and without it the day is random. A server hosts one duel at
-a time, and saves nothing. Anyone who can reach the port can take a free seat, and the connection
-isn't encrypted, so run it on a network that you trust.
+`--day` picks one of 9,999 made-up days, and without it the day is random. To play
+[your own schedule](#your-own-schedule), add `--schedule FILE`. A server hosts one duel at a time, and
+saves nothing. Anyone who can reach the port can take a free seat, and the connection isn't encrypted,
+so run it on a network that you trust.
 
 Each planner connects, as with `nc 127.0.0.1 9000`, and types commands. This is a short game on day 1:
 
@@ -26,7 +27,7 @@ Each planner connects, as with `nc 127.0.0.1 9000`, and types commands. This is 
 | Command | What it does |
 |-|-|
 | `join NAME` | Takes a seat, and gives you a key |
-| `legs` | Lists the day's legs, and which of your pairings use them |
+| `legs` | Lists the day's legs, which of your pairings use them, and any that are out of reach |
 | `add A 1 d4 9` | Puts legs last in a pairing, A to Z. `d4` rides leg 4 as a deadhead |
 | `remove A 4`, `clear A` | Takes out some legs, or all |
 | `move A 9 1` | Moves leg 9 to position 1 |
@@ -51,24 +52,87 @@ When your seat is freed, your key and your result go with it.
 
 ## The rules
 
-Each edit is answered with the pairing, checked. It's **accepted** if it starts at a crew base (ORD or
-ATL) and ends at the same one, and each leg leaves from where the last one landed, at least 30 minutes
-later. Until then it's a **draft**, and a plan with a draft can't be committed.
+Each edit is answered with the pairing, checked. It's **accepted** if it starts at a crew base and ends
+at the same one, and each leg leaves from where the last one landed, at least the turn time later. Until
+then it's a **draft**, and a plan with a draft can't be committed.
 
 | Penalty | For each |
 |-:|-|
 | 100 | leg that no crew flies |
 | 30 | deadhead: a leg marked `d`, or an extra crew on a leg that another is flying |
-| 70 | limit that a pairing goes over: 9 hours on duty, 6 hours flying, 4 legs flown |
+| 70 | limit that a pairing goes over: time on duty, time flying, legs flown |
 
 Duty runs from the first departure to the last arrival. A leg marked `d` is duty, but not flying, and
-doesn't cover the leg. Most days have no perfect plan.
+doesn't cover the leg.
+
+`rules` shows the day's bases, turn and limits. On a made-up day, the bases are ORD and ATL, a turn takes
+30 minutes, and the limits are 9 hours on duty, 6 hours flying and 4 legs flown. Most have no perfect plan.
+
+A leg is **out of reach** if no accepted pairing can hold it, even with breaches. `legs` ends with a line
+such as `Out of reach: 1 4` if the day has any. They still cost 100 each, and can still go in drafts.
+
+## Your own schedule
+
+Save this as spring.txt, and run `tmp/main --listen 127.0.0.1:9000 --schedule spring.txt`.
+
+    # These settings hold for every day.
+    bases DEN SLC
+    turn 40
+    duty 12:00
+
+    day
+    BOI 05:30 DEN 07:25
+    DEN 06:00 BOI 08:00
+    BOI 08:40 DEN 10:35
+    SLC 18:40 PHX 20:20
+    PHX 22:40 SLC 00:20+1
+
+    day
+    bases ORD
+    turn 20
+    ORD 23:00 MSP 00:25+1
+    MSP 00:45+1 ORD 02:10+1
+
+Play starts on day 1, or on `--day N`, and day 1 follows the last. The file is read once, at the start,
+and can be 2 MiB at most.
+
+- `day`, alone on a line, begins a day. A file has 1 to 366 days, each with 1 to 99 legs.
+- A leg is an airport and a time to leave, and then another airport and a later time to land. Airports are
+  three letters. Times run from `0:00` to `23:59`, with `+1` for the next calendar day.
+- **Times aren't converted between zones.** Put them all on one clock, such as UTC or your main base's.
+- Legs are numbered by departure, and ties keep the file's order. Identical legs are separate flights.
+- Words are separated by spaces, tabs or commas, and can be in either case. Lines with no words, or that
+  start with `#`, are skipped. CRLF and a byte-order mark are allowed, so a spreadsheet's export works.
+
+| Setting | Range | If it's missing |
+|-|-|-|
+| `bases DEN SLC` | 1 to 8 different airports | The file is refused |
+| `turn 40` | 5 to 240 minutes | 30 |
+| `duty 12:00` | 1:00 to 48:00 | 9:00 |
+| `flying 8:00` | 1:00 to 48:00 | 6:00 |
+| `legs 6` | 1 to 99 | 4 |
+
+A setting before the first `day` holds for every day, and one anywhere inside a day overrides it for that
+day. It can't be given twice in the same place.
+
+If anything is wrong, the server exits with status 2 before it listens, and says why:
+
+    error: spring.txt, line 11: a leg must land later than it leaves. A time after midnight needs +1
 
 ## What's proved, and what's only tested
 
 The proofs are about the *room*, which is given each client's commands and says what to send to whom.
-They stop at the sockets, and at the reading of a line into a command. The claims about the room as a
-whole are in src/proofs/.
+They stop at the sockets, and at the reading of a line into a command or a file into days. They hold
+for any bases, turn and limits. The claims about the room as a whole are in src/proofs/.
+
+Proved, of days:
+- A duel on your own schedule has exactly the legs, bases, turn and limits that were read for its day.
+  Numbering the legs drops, adds and alters none, and keeps ties in order. Reading the file is only tested.
+- A day gives way only after its reveal, and only to the next one, or to day 1 after the last.
+- The reply to `rules` is made from the bases, turn and limits that both plans are accepted and scored by.
+  A made-up day's are those given above.
+- The legs that are found to be out of reach are exactly those that no accepted pairing can hold. Putting
+  them at the end of `legs` is only tested.
 
 Proved, of pairings and plans:
 - Both plans in a duel are for the same legs, and no edit leaves a pairing with a leg that isn't one
@@ -102,9 +166,9 @@ Proved, of scoring:
   planner with the lower penalty, or a draw, and the penalties.
 
 Proved, of the whole server:
-- It never panics, whatever clients send, so no check at run time can stop it. The room also finishes
-  answering every command. These don't cover running out of memory, and they rely on the claims of
-  Stet's own libraries.
+- It never panics, whatever clients send or a schedule holds, so no check at run time can stop it. The
+  room also finishes answering every command. These don't cover running out of memory, and they rely on
+  the claims of Stet's own libraries.
 
 Only tested:
 - The sockets: that a line is credited to the client that sent it, that each text goes to the client
@@ -118,6 +182,8 @@ Only tested:
 - That a valid `join`, `resume` or `again` is granted, that a `join` frees a seat that's no longer held,
   and that the result is sent at the reveal.
 - Reading commands, and what each edit does to its pairing. Edits are compared with a plain model.
-- The rest of the wording, including what `legs` and `plan` show, and the plans and counts that the
-  result shows above its verdict.
+- Reading a schedule, refusing a wrong one, and starting on the day that `--day` names. Generated schedules
+  have to read back as they were written, and the largest is played on the built server.
+- The rest of the wording, including what `rules`, `legs` and `plan` show, times past midnight, and the
+  plans and counts that the result shows above its verdict.
 - What's in the made-up days. All 9,999 are tried.
