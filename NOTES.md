@@ -1,7 +1,10 @@
 # Notes
 
 ## Open questions about the spec
-None.
+- Should `day N` be able to discard a committed plan, if its planner agrees or has no rival? The ticket
+  "Pick the day to play" starts a day once every seated planner has asked for it, but rule 4 says that a
+  committed plan is the one that's revealed. Rule 4 is kept, so such a `day` is refused. A planner who
+  has committed and has no rival can change the day only by quitting and joining again.
 
 ## Rules that must always hold
 1. Both planners get the same legs, bases and limits. With `--schedule`, they're exactly those that the
@@ -20,10 +23,14 @@ None.
    committed plan that's waiting for the reveal. Whoever gets it then doesn't get my plan.
 7. Nothing that a client sends can stop the server, which would lose both plans.
 8. A leg is called out of reach exactly when no accepted pairing can hold it.
+9. Until the reveal, my day changes only to the one that I'm asking for.
+10. Changing the day costs neither of us our seat, our key or our last result.
 
 ## Other rules
 - A planner can start planning before a rival joins.
-- A planner is told when the rival joins, commits, is away, is back, leaves or wants to play again.
+- A planner is told when the rival joins, commits, is away, is back, leaves or asks for a day.
+  Asking for the same day twice running is news only once, whether by `day` or by `again`. A planner who
+  was away isn't told of a request on coming back.
 - An edit that breaks a pairing is kept, as a draft.
 - Adding a leg that's already in the pairing keeps its place, and makes it flown or `d`, as typed.
 - An edit that names several legs is refused as a whole if any of them is wrong. Naming one twice isn't
@@ -40,8 +47,15 @@ None.
   connection. If it ends, the rival is told `* ann is away, and the committed plan is kept`. The hour of
   silence starts again at the reveal, but the 10 minutes still count from the end of the connection.
 - `resume` closes the seat's old connection, if it's still open. A wrong key closes the new one.
-- The next day starts when every seated planner has typed `again`, or when a newcomer joins after the
-  reveal. Day 1 follows the schedule's last day, or made-up day 9,999.
+- A day starts when every seated planner has asked for it. After a reveal, `again` asks for the next day,
+  and a newcomer starts the next day too. Day 1 follows the schedule's last day, or made-up day 9,999.
+- A planner has one request at most. It outlasts a commit, the reveal and a lost connection, and ends
+  when any day starts. Before the reveal, asking for the current day withdraws it, even after committing.
+- From a planner's commit until the reveal, their `day` for another day is refused. The rival can still
+  ask for a day, unless the committed planner had asked for the same one, so that it would start.
+- When a seat is given up after a reveal, the other planner's request is granted. Before a reveal, it's
+  dropped, and nobody is told. If one `join` frees both seats, neither request counts.
+- A day's number is any run of digits, however long, and leading zeros are ignored.
 - A connection is closed after an hour with no traffic, unless its planner is waiting for the reveal.
 - A connection is closed for a line of over 1,024 bytes with its ending, or for a line that looks like
   an HTTP request. So is one that takes nothing for 30 seconds while replies wait.
