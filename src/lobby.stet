@@ -3,6 +3,7 @@
 import sha256
 import ./command { Name }
 import ./duel { Seat }
+import ./timetable { DayNumber }
 
 const seat_hold_minutes = 10
 pub const max_visitors = 32
@@ -19,7 +20,7 @@ type Planner {
   key: Text,  // all that a new connection needs to take over the seat and read its plan
   presence: Presence,
   last_result: Text? = none,  // This outlasts its day, for a planner who was away at the reveal.
-  wants_next_day: Bool = false,
+  requested_day: DayNumber? = none,
 }
 
 fn Planner.client(self) -> ClientId? {
@@ -245,27 +246,35 @@ pub fn Lobby.show_result(edit self, seat: Seat) {
   @tell(seat, @planner(seat).last_result else "error: you haven't finished a duel yet")
 }
 
-// Returns true if nobody else has to ask.
-pub fn Lobby.ask_for_next_day(edit self, seat: Seat) -> Bool {
-  require @is_taken(seat)
+// Changing the day
 
-  had_asked = replace(edit @planner(seat).wants_next_day, true)
-  if not @is_taken(seat.rival()) or @wants_next_day(seat.rival()) { return true }
+pub fn Lobby.request_at(self, seat: Seat) -> DayNumber? { @occupant(seat)?.requested_day }
 
-  @tell(seat, "The next day starts when {@name(seat.rival())} types again.")
-  if not had_asked { @tell(seat.rival(), "* {@name(seat)} wants to play again") }
-  false
+// Whether the seat is open, or its planner has asked for this day.
+pub fn Lobby.agrees_to(self, seat: Seat, day: DayNumber) -> Bool {
+  not @is_taken(seat) or @request_at(seat) == day
 }
 
-pub fn Lobby.wants_next_day(self, seat: Seat) -> Bool {
-  @occupant(seat) is some(planner) and planner.wants_next_day
+// The day that's asked for by a planner who has no rival.
+pub fn Lobby.lone_request(self) -> DayNumber? {
+  if @is_taken(:first) and @is_taken(:second) { return none }
+  @request_at(:first) else @request_at(:second)
+}
+
+// Keeps a request that the rival has yet to agree to, in place of any earlier one.
+pub fn Lobby.request_day(edit self, seat: Seat, day: DayNumber) {
+  require @is_taken(seat), @is_taken(seat.rival())
+
+  had_asked = replace(edit @planner(seat).requested_day, day) == day
+  @tell(seat, "The next day starts when {@name(seat.rival())} types again.")
+  if not had_asked { @tell(seat.rival(), "* {@name(seat)} wants to play again") }
 }
 
 pub fn Lobby.announce_day(edit self, seat: Seat, situation: Str) {
   claim every each: Seat { @result_at(each) == (old self).result_at(each) }
 
   if not @is_taken(seat) { return }
-  @planner(seat).wants_next_day = false
+  @planner(seat).requested_day = none
   @tell(seat, situation)
 }
 

@@ -24,6 +24,9 @@ pub fn Event.of_line(line: Str) -> Event? {
 
 pub type Room { schedule: Schedule, day_number: DayNumber, duel: Duel, lobby: Lobby = Lobby.new() }
   claim @day_number <= @schedule.day_count()
+  claim every seat: Seat {
+    if @lobby.request_at(seat) is some(day) { day <= @schedule.day_count() }
+  }
   // The duel has the legs and the rules that the schedule gives its day.
   claim if @schedule is :own(days) { identical(@duel.day, days[@day_number - 1]) }
   // Until the reveal, an open seat has no plan for a newcomer to read, and hasn't committed.
@@ -97,7 +100,11 @@ fn Room.obey(
     (:play(_) | :result | :again, none) =>
       @lobby.say(client, "error: you need a seat first. Type join NAME")
     (:quit, seat) => {
-      if seat is some(taken) { @vacate(taken) }
+      if seat is some(taken) {
+        @vacate(taken)
+        @grant_lone_request()
+      }
+
       @lobby.dismiss(client, "Goodbye.")
     }
   }
@@ -122,11 +129,12 @@ fn Room.join(edit self, client: ClientId, name: Name, now: MonotonicTime, key: S
   // A seat's hold only matters once somebody wants to sit down, so it needs no timer.
   if @has_lapsed(:first, now) { @vacate(:first) }
   if @has_lapsed(:second, now) { @vacate(:second) }
+  @grant_lone_request()
 
   seat = @lobby.join(client, name, key) else return
 
   // A newcomer has no part in a duel that's over.
-  if @duel.is_revealed() { @start_next_day() } else { @lobby.tell(seat, @situation(seat)) }
+  if @duel.is_revealed() { @start_day(@next_day()) } else { @lobby.tell(seat, @situation(seat)) }
 }
 
 // A committed plan holds its seat until the reveal, however long its planner is away.
@@ -144,15 +152,13 @@ fn Room.vacate(edit self, seat: Seat) {
       and not @duel.has_committed(seat)
   }
 
-  claim if (old @duel).is_revealed() and not (old @lobby).wants_next_day(seat.rival()) {
-    @duel.is_revealed() and not @lobby.wants_next_day(seat.rival())
+  claim if (old @duel).is_revealed() {
+    identical(@duel, old @duel)
+      and @lobby.request_at(seat.rival()) == (old @lobby).request_at(seat.rival())
   }
 
   @duel.vacate(seat)
   @lobby.vacate(seat)
-
-  // The rival may have been waiting only for this planner to type again.
-  if @duel.is_revealed() and @lobby.wants_next_day(seat.rival()) { @start_next_day() }
 }
 
 // Playing
@@ -184,23 +190,34 @@ fn Room.announce_result(edit self, seat: Seat) {
   @lobby.announce_result(seat, board)
 }
 
+// Changing the day
+
 fn Room.ask_for_next_day(edit self, seat: Seat) {
   require @lobby.is_taken(seat)
 
   if not @duel.is_revealed() { return @lobby.tell(seat, "error: this day isn't over yet") }
-  if @lobby.ask_for_next_day(seat) { @start_next_day() }
+  day = @next_day()
+  if @lobby.agrees_to(seat.rival(), day) { @start_day(day) } else { @lobby.request_day(seat, day) }
 }
 
-fn Room.start_next_day(edit self) {
-  claim @day_number == (old @day_number) % @schedule.day_count() + 1 and not @duel.is_revealed()
+// After the reveal, a planner may have been waiting only for a rival who has now left.
+fn Room.grant_lone_request(edit self) {
+  if @duel.is_revealed() and @lobby.lone_request() is some(day) { @start_day(day) }
+}
+
+fn Room.next_day(self) -> DayNumber { @day_number % @schedule.day_count() + 1 }
+
+fn Room.start_day(edit self, day: DayNumber) {
+  proved require day <= @schedule.day_count()
+  claim @day_number == day and not @duel.is_revealed()
   claim every each: Seat {
     @duel.is_blank(each)
       and @lobby.has_same_holder(old @lobby, each)
       and @lobby.result_at(each) == (old @lobby).result_at(each)
   }
 
-  @day_number = @day_number % @schedule.day_count() + 1
-  @duel = Duel.new(@schedule.day(@day_number))
+  @day_number = day
+  @duel = Duel.new(@schedule.day(day))
   for seat in Seat.all { @lobby.announce_day(seat, @situation(seat)) }
 }
 

@@ -73,6 +73,6 @@ test "whatever clients do, legs go only to whoever asked, until the reveal" (
 
 test "the day after the last is the first" {
   var room = Room.new(:made_up, 9999)
-  room.start_next_day()
+  room.start_day(room.next_day())
   expect room.day_number == 1
 }

@@ -65,7 +65,7 @@ pub fn nobody_is_rushed_to_the_next_day(
   spec before = old room
   claim room.duel.is_revealed()
     or not room.lobby.is_taken(seat)
-    or before.lobby.wants_next_day(seat)
+    or before.lobby.request_at(seat) == room.day_number
     or (event is :command(:again) and before.lobby.seats(client, seat))
     or (event is :command(:join(_))
       and not (before.lobby.seats(client, :first) or before.lobby.seats(client, :second))
