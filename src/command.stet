@@ -11,6 +11,7 @@ pub type Command =
   | resume(key: Text)
   | result
   | again
+  | day(digits: Text)  // A refusal repeats the number, even if it's too large for an Int.
   | quit
   | play(Move)
 
@@ -34,6 +35,7 @@ table usage(verb: Str) -> Str? {
   "remove" => "remove PAIRING LEG..., as in: remove A 4"
   "move"   => "move PAIRING LEG POSITION, as in: move A 9 1"
   "clear"  => "clear PAIRING, as in: clear A"
+  "day"    => "day NUMBER, as in: day 3"
   "help" or "rules" or "legs" or "plan" or "commit" or "result" or "again" or "quit" => "that command takes nothing after it"
   else     => none
 }
@@ -46,6 +48,7 @@ fn parse_arguments(verb: Str, arguments: [Str]) -> Command? {
     ("resume", [key]) => :resume(key.lower_ascii())
     ("result", []) => :result
     ("again", []) => :again
+    ("day", [number]) => :day(try parse_digits(number))
     ("quit", []) => :quit
     ("legs", []) => :play(:show_legs)
     ("plan", []) => :play(:show_plan)
@@ -86,3 +89,10 @@ fn parse_pick(word: Str) -> Pick? {
 }
 
 fn parse_number(word: Str) -> Int? { Int.of(try word.to_u64()) }
+
+// Reads a number of any length, and drops its leading zeros.
+fn parse_digits(word: Str) -> Text? {
+  if not word.bytes.all(byte => byte.is_digit()) { return none }
+  start = word.bytes.find_where(byte => byte != '0') else return "0"
+  word.last_bytes(word.size - start)
+}

@@ -8,6 +8,8 @@ test "commands are read in either case, with any spacing" {
   expect parse("move A d9 1") == :play(:change(0, :move(9, 1)))
   expect parse("clear a") == :play(:change(0, :clear))
   expect parse("Commit") == :play(:commit)
+  expect parse("Day 0070") == :day("70")
+  expect parse("day 000") == :day("0")
 }
 
 test "a command with the wrong arguments gets its usage" {
@@ -31,6 +33,9 @@ test "a command with the wrong arguments gets its usage" {
     "clear",
     "clear A 1",
     "commit A",
+    "day +1",
+    "day 1.0",
+    "day d1",
   )
   expect parse(line) fails :usage(_)
 }

@@ -16,6 +16,7 @@ pub const commands = """
   commit         hand in your plan, for good
   result         show your last finished duel
   again          ask to play the next day
+  day 3          ask to play day 3, or any other
   resume KEY     get your seat back after losing your connection
   quit           give up your seat and your plan
   """

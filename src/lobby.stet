@@ -194,16 +194,17 @@ pub fn Lobby.resume(edit self, client: ClientId, key: Str) -> Seat? {
   seat
 }
 
-pub fn Lobby.vacate(edit self, seat: Seat) {
+pub fn Lobby.vacate(edit self, seat: Seat, is_revealed: Bool) {
   claim not @is_taken(seat) and @has_same_holder(old self, seat.rival())
 
   planner = @planners[Int(seat)].take() else return
+  if not is_revealed { @drop_request(seat.rival()) }
   @tell(seat.rival(), "* {planner.name} has left, and the seat is open")
 }
 
 // Claims use this, since they can't call `vacate`.
-pub fn Lobby.vacated(take self, seat: Seat) -> Lobby {
-  @vacate(seat)
+pub fn Lobby.vacated(take self, seat: Seat, is_revealed: Bool) -> Lobby {
+  @vacate(seat, is_revealed)
   self
 }
 
@@ -261,20 +262,28 @@ pub fn Lobby.lone_request(self) -> DayNumber? {
   @request_at(:first) else @request_at(:second)
 }
 
+// Which command a request was made with.
+pub type Wording = again | day
+
 // Keeps a request that the rival has yet to agree to, in place of any earlier one.
-pub fn Lobby.request_day(edit self, seat: Seat, day: DayNumber) {
+pub fn Lobby.request_day(edit self, seat: Seat, day: DayNumber, wording: Wording) {
   require @is_taken(seat), @is_taken(seat.rival())
 
   had_asked = replace(edit @planner(seat).requested_day, day) == day
-  @tell(seat, "The next day starts when {@name(seat.rival())} types again.")
-  if not had_asked { @tell(seat.rival(), "* {@name(seat)} wants to play again") }
+  title: Text = if wording is :again { "The next day" } else { "Day {day}" }
+  words: Text = if wording is :again { "again" } else { "day {day}" }
+  @tell(seat, "{title} starts when {@name(seat.rival())} types {words}.")
+  if not had_asked { @tell(seat.rival(), "* {@name(seat)} wants to play {words}") }
+}
+
+pub fn Lobby.drop_request(edit self, seat: Seat) {
+  if @is_taken(seat) { @planner(seat).requested_day = none }
 }
 
 pub fn Lobby.announce_day(edit self, seat: Seat, situation: Str) {
   claim every each: Seat { @result_at(each) == (old self).result_at(each) }
 
-  if not @is_taken(seat) { return }
-  @planner(seat).requested_day = none
+  @drop_request(seat)
   @tell(seat, situation)
 }
 

@@ -854,3 +854,186 @@ test "legs answers on a day with too many pairings to try" with scenarios {
 test "a day's 100th leg is refused" with scenarios {
   expect complaint(shuttle(100)).contains("spring.txt, line 103: a day can have 99 legs at most")
 }
+
+// Picking the day
+
+test "a planner with no rival changes the day at once" with scenarios {
+  with_server(() => {
+    _ = join("ann")
+    _ = send("ann", "add A 1 3 9\n")
+    alone = "You have no rival yet. Type legs to start.\n"
+    expect send("ann", "day 7\n") == "Day 7 has 25 legs. {alone}"
+    expect send("ann", "plan\n") == "You have no pairings.\n"
+    expect send("ann", "DAY 9999\n") == "Day 9999 has 22 legs. {alone}"
+    expect join("bo").ends_with("\nDay 9999 has 22 legs. Your rival is ann. Type legs to start.\n")
+  })
+}
+
+test "a day starts once both have asked for it, and that ends their requests" with scenarios {
+  with_server(() => {
+    seat_both()
+    for _ in 0..2 {
+      expect send("ann", "day 7\n") == "Day 7 starts when bo types day 7.\n"
+    }
+
+    expect receive("bo") == "* ann wants to play day 7\n"
+    expect send("bo", "add B 4 10 18\n").starts_with("Pairing B is accepted.")
+    expect send("bo", "day 8\n") == "Day 8 starts when ann types day 8.\n"
+    expect receive("ann") == "* bo wants to play day 8\n"
+    for reply in [send("ann", "day 8\n"), receive("bo")] {
+      expect reply.starts_with("Day 8 has 24 legs.")
+    }
+
+    expect send("bo", "plan\n") == "You have no pairings.\n"
+    expect send("bo", "day 7\n") == "Day 7 starts when ann types day 7.\n"
+  })
+}
+
+test "asking for the current day only withdraws a request" with scenarios {
+  with_server(() => {
+    seat_both()
+    _ = send("ann", "add A 1 3 9\nday 7\n")
+    expect send("ann", "day 1\n") == "You're staying on day 1.\n"
+    expect receive("bo") == "* ann wants to play day 7\n"
+    expect send("bo", "day 7\n") == "Day 7 starts when ann types day 7.\n"
+    expect send("ann", "plan\n").contains("Pairing A is accepted.")
+  })
+}
+
+test "a finished day can be replayed, and the result and the key are kept" with scenarios {
+  with_server(() => {
+    resume = seat_both_and_commit()
+    _ = send("bo", "commit\n")
+    expect send("ann", "day 1\n").ends_with("\nDay 1 starts when bo types day 1.\n")
+    expect send("bo", "day 1\n").starts_with("* ann wants to play day 1\nDay 1 has 23 legs.")
+    expect receive("ann").starts_with("Day 1 has 23 legs.")
+    expect send("ann", "plan\n") == "You have no pairings.\n"
+    expect send("ann", "result\n").contains("ann wins, with 2000 penalty points to 2300.")
+    expect send("laptop", resume).contains("Welcome back, ann.\nDay 1 has 23 legs.")
+  })
+}
+
+// Both planners commit what they have, and read the reveal.
+fn reveal_plans(one: Str, other: Str) {
+  _ = send(one, "commit\n")
+  for reply in [send(other, "commit\n"), receive(one)] {
+    expect reply.ends_with("Type again to play the next day.\n")
+  }
+}
+
+test "again asks for the next day, and a rival who leaves after the reveal grants a request"
+    with scenarios {
+  with_server(() => {
+    seat_both()
+    reveal_plans("ann", "bo")
+    _ = send("ann", "day 7\n")
+    expect receive("bo") == "* ann wants to play day 7\n"
+    expect send("bo", "again\n") == "The next day starts when ann types again.\n"
+    expect receive("ann") == "* bo wants to play again\n"
+    for reply in [send("ann", "day 2\n"), receive("bo")] {
+      expect reply.starts_with("Day 2 has 24 legs.")
+    }
+
+    reveal_plans("ann", "bo")
+    _ = send("ann", "day 7\n")
+    _ = send_last("bo", "quit\n")
+    expect receive("ann").starts_with("* bo has left, and the seat is open\nDay 7 has 25 legs.")
+
+    _ = join("cy")
+    reveal_plans("ann", "cy")
+    _ = send("ann", "again\n")
+    for reply in [send("cy", "again\n"), receive("ann")] {
+      expect reply.contains("Day 8 has 24 legs.")
+    }
+  })
+}
+
+test "a rival who leaves before the reveal ends a request" with scenarios {
+  does_quit = each(true, false)
+  with_server(() => {
+    seat_both()
+    _ = send("ann", "add A 1 3 9\nday 7\n")
+    if does_quit {
+      _ = send_last("bo", "quit\n")
+      expect receive("ann") == "* bo has left, and the seat is open\n"
+    } else {
+      close("bo")
+      wait(10m)
+    }
+
+    expect join("cy").contains("Day 1 has")
+    expect send("cy", "day 7\n") == "Day 7 starts when ann types day 7.\n"
+    expect send("ann", "plan\n").contains("Pairing A is accepted.")
+  })
+}
+
+const readme_schedule = """
+  # These settings hold for every day.
+  bases DEN SLC
+  turn 40
+  duty 12:00
+
+  day
+  BOI 05:30 DEN 07:25
+  DEN 06:00 BOI 08:00
+  BOI 08:40 DEN 10:35
+  SLC 18:40 PHX 20:20
+  PHX 22:40 SLC 00:20+1
+
+  day
+  bases ORD
+  turn 20
+  ORD 23:00 MSP 00:25+1
+  MSP 00:45+1 ORD 02:10+1
+  """
+
+test "only a day that the schedule has can be picked, and only from a seat" with scenarios {
+  settings = ["--listen", "127.0.0.1:8090", "--schedule", "spring.txt", "--day", "1"]
+  scenarios.run(main, settings: settings, files: [("spring.txt", readme_schedule.bytes)], () => {
+    _ = join("ann")
+    for number in ["3", "0", "10000", "9".repeat(1019)] {
+      expect send("ann", "day {number}\n")
+        == "error: there is no day {number}, since the last is day 2\n"
+    }
+
+    for line in ["day", "day x", "day -1", "day 1 2"] {
+      expect send("ann", "{line}\n") == "error: day NUMBER, as in: day 3\n"
+    }
+
+    expect send("ann", "day 2\n").starts_with("Day 2 has 2 legs.")
+    expect send("ann", "legs\n").starts_with("2 legs. The crew base is ORD.\n")
+    expect send("ann", "rules\n").contains("at least 20 minutes")
+    connect("visitor")
+    expect send("visitor", "day 1\n") == "error: you need a seat first. Type join NAME\n"
+  })
+}
+
+test "a planner who has committed can't change the day, even with no rival" with scenarios {
+  with_server(() => {
+    _ = join("ann")
+    ann_commits()
+    refusal = "error: your plan is committed, so the day can't change until the reveal\n"
+    expect send("ann", "day 7\n") == refusal
+    expect join("bo").contains("Day 1 has 23 legs. Your rival, ann, has committed.")
+    expect send("bo", "day 7\n") == "Day 7 starts when ann types day 7.\n"
+    expect receive("ann") == "* bo has joined\n* bo wants to play day 7\n"
+    expect send("ann", "day 7\n") == refusal
+    expect send("bo", "commit\n").contains("ann wins, with 2000 penalty points to 2300.")
+    expect send("ann", "day 7\n").contains("\nDay 7 has 25 legs.")
+  })
+}
+
+test "a request that was made before committing can't be granted until the reveal" with scenarios {
+  with_server(() => {
+    seat_both()
+    _ = send("ann", "day 7\n")
+    ann_commits()
+    close("ann")
+    expect receive("bo").ends_with("* ann is away, and the committed plan is kept\n")
+    bo_thinks(4, 15m)
+    expect send("bo", "day 7\n")
+      == "error: ann has committed, so the day can't change until the reveal\n"
+    expect send("bo", "commit\n").contains("ann wins, with 2000 penalty points to 2300.")
+    expect send("bo", "day 7\n").starts_with("Day 7 has 25 legs. Your rival, ann, is away.")
+  })
+}

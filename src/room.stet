@@ -5,7 +5,7 @@ part proofs/days, proofs/results, proofs/seats, proofs/secrecy
 import ./command { Command, Move, Name, ParseError }
 import ./duel { Duel, Seat }
 import ./help
-import ./lobby { ClientId, Lobby, Output }
+import ./lobby { ClientId, Lobby, Output, Wording }
 import ./plan { Plan, is_all_legal }
 import ./play
 import ./schedule { Schedule }
@@ -97,7 +97,8 @@ fn Room.obey(
     (:play(move), some(seat)) => @play(seat, move)
     (:result, some(seat)) => @lobby.show_result(seat)
     (:again, some(seat)) => @ask_for_next_day(seat)
-    (:play(_) | :result | :again, none) =>
+    (:day(digits), some(seat)) => @ask_for_day(seat, digits)
+    (:play(_) | :result | :again | :day(_), none) =>
       @lobby.say(client, "error: you need a seat first. Type join NAME")
     (:quit, seat) => {
       if seat is some(taken) {
@@ -145,7 +146,7 @@ fn Room.has_lapsed(self, seat: Seat, now: MonotonicTime) -> Bool {
 fn Room.vacate(edit self, seat: Seat) {
   claim not @lobby.is_taken(seat) and @lobby.has_same_holder(old @lobby, seat.rival())
   claim if not (old @duel).is_revealed() {
-    identical(@lobby, (old @lobby).vacated(seat))
+    identical(@lobby, (old @lobby).vacated(seat, is_revealed: false))
       and @day_number == old @day_number
       and @duel.has_same_side(old @duel, seat.rival())
       and identical(@duel.plan_at(seat), Plan.new(@duel.day))
@@ -158,7 +159,7 @@ fn Room.vacate(edit self, seat: Seat) {
   }
 
   @duel.vacate(seat)
-  @lobby.vacate(seat)
+  @lobby.vacate(seat, @duel.is_revealed())
 }
 
 // Playing
@@ -196,8 +197,39 @@ fn Room.ask_for_next_day(edit self, seat: Seat) {
   require @lobby.is_taken(seat)
 
   if not @duel.is_revealed() { return @lobby.tell(seat, "error: this day isn't over yet") }
-  day = @next_day()
-  if @lobby.agrees_to(seat.rival(), day) { @start_day(day) } else { @lobby.request_day(seat, day) }
+  @request_day(seat, @next_day(), :again)
+}
+
+fn Room.ask_for_day(edit self, seat: Seat, digits: Str) {
+  require @lobby.is_taken(seat)
+
+  day = @schedule.find(digits) else {
+    last = @schedule.day_count()
+    return @lobby.tell(seat, "error: there is no day {digits}, since the last is day {last}")
+  }
+
+  if day == @day_number and not @duel.is_revealed() {
+    @lobby.drop_request(seat)
+    return @lobby.tell(seat, "You're staying on day {day}.")
+  }
+
+  // A new day would discard a committed plan, which has to be revealed.
+  until_reveal = "so the day can't change until the reveal"
+  if @duel.is_waiting(seat) {
+    @lobby.tell(seat, "error: your plan is committed, {until_reveal}")
+  } else if @duel.is_waiting(seat.rival()) and @lobby.agrees_to(seat.rival(), day) {
+    @lobby.tell(seat, "error: {@lobby.name(seat.rival())} has committed, {until_reveal}")
+  } else {
+    @request_day(seat, day, :day)
+  }
+}
+
+fn Room.request_day(edit self, seat: Seat, day: DayNumber, wording: Wording) {
+  require @lobby.is_taken(seat)
+  proved require day <= @schedule.day_count()
+
+  if @lobby.agrees_to(seat.rival(), day) { return @start_day(day) }
+  @lobby.request_day(seat, day, wording)
 }
 
 // After the reveal, a planner may have been waiting only for a rival who has now left.

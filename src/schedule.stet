@@ -12,6 +12,12 @@ pub fn Schedule.day_count(self) -> DayNumber {
   }
 }
 
+// The day that has this number, if there is one.
+pub fn Schedule.find(self, digits: Str) -> DayNumber? {
+  number = try digits.to_int()
+  if 1 <= number <= @day_count() { number } else { none }
+}
+
 pub fn Schedule.day(self, number: DayNumber) -> Day {
   proved require number <= @day_count()
 

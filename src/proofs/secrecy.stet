@@ -69,11 +69,18 @@ pub fn events_ignore_plan(take trial: Trial, event: Event) -> Aftermath {
     :command(:rules) => trial.run(:command(:rules))
     :command(:result) => trial.run(:command(:result))
     :command(:again) => trial.run(:command(:again))
+    :command(:day(digits)) => run_day(trial, digits)
     :command(:join(name)) => run_join(trial, name)
     :command(:resume(key)) => run_resume(trial, key)
     :command(:quit) => run_quit(trial)
     :command(:play(move)) => run_move(trial, move)
   }
+}
+
+fn run_day(take trial: Trial, digits: Text) -> Aftermath {
+  claim result.tells_nothing()
+
+  trial.run(:command(:day(digits)))
 }
 
 fn run_join(take trial: Trial, name: Name) -> Aftermath {
