@@ -1037,3 +1037,51 @@ test "a request that was made before committing can't be granted until the revea
     expect send("bo", "day 7\n").starts_with("Day 7 has 25 legs. Your rival, ann, is away.")
   })
 }
+
+test "a planner who has committed can still withdraw a request" with scenarios {
+  with_server(() => {
+    seat_both()
+    _ = send("ann", "day 7\n")
+    ann_commits()
+    expect send("ann", "day 1\n") == "You're staying on day 1.\n"
+    expect send("bo", "commit\nday 7\n").ends_with("\nDay 7 starts when ann types day 7.\n")
+  })
+}
+
+test "planners who ask for a day at once each see it start once" with scenarios {
+  with_server(() => {
+    seat_both()
+    names = ["ann", "bo"]
+    replies =
+      simulate(only: [], () => tasks.map(names, name => send(name, "day 7\n") + receive(name)))
+    expect replies.all(reply => reply.count("Day 7 has 25 legs.") == 1)
+  })
+}
+
+test "a request outlasts a connection, and a planner who is away isn't overruled" with scenarios {
+  with_server(() => {
+    resume = resume_line(join("ann"))
+    _ = join("bo")
+    _ = send("ann", "day 7\n")
+    close("ann")
+    wait(20m)
+    expect send("bo", "day 8\n").ends_with("\nDay 8 starts when ann types day 8.\n")
+    expect send("bo", "day 7\n").starts_with("Day 7 has 25 legs. Your rival, ann, is away.")
+    expect send("ann", resume).contains("Welcome back, ann.\nDay 7 has 25 legs.")
+  })
+}
+
+test "a newcomer plays the day that was asked for, unless the asker's seat is freed too"
+    with scenarios {
+  (asker, rival) = each(("ann", "bo"), ("bo", "ann"))
+  (does_asker_leave, day) = each((false, 7), (true, 2))
+  with_server(() => {
+    seat_both()
+    reveal_plans("ann", "bo")
+    _ = send(asker, "day 7\n")
+    close(rival)
+    if does_asker_leave { close(asker) }
+    wait(10m)
+    expect join("cy").contains("\nDay {day} has")
+  })
+}

@@ -14,6 +14,7 @@ table Line  | text: Str {
   commit    | "commit"
   result    | "result"
   again     | "again"
+  day       | "day 2"
   quit      | "quit"
 }
 

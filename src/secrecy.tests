@@ -21,10 +21,12 @@ table Move  | line: Str {
 }
 
 type Word = help | rules | result | again | quit
+type Number = Int where 0 <= it <= 2
 
 type Action =
   | move(Move)
   | say(Word)
+  | day(Number)
   | join
   | resume
   | resume_elsewhere  // while the old connection is still open
@@ -66,6 +68,7 @@ fn Game.act(edit self, person: Person, action: Action) -> Text {
   line: Text = match action {
     :move(move) => move.line
     :say(word) => word.name
+    :day(number) => "day {number}"
     :join => "join {person.name}"
     :resume | :resume_elsewhere => "resume {player.key}"
     :guess_key => "resume {"0".repeat(32)}"
@@ -128,6 +131,21 @@ test "whatever anyone does, others can't tell what Ann has built" (
   } else {
     expect_no_leak(:bo, :ann, script)
   }
+}
+
+test "no reply to day depends on Ann's plan" with scenarios {
+  (first, second) = each((Person.ann, Person.bo), (:bo, :ann))
+  seen = expect_no_leak(first, second, [
+    (:ann, :day(2)),
+    (:bo, :day(2)),
+    (:ann, :move(:add_draft)),
+    (:ann, :day(1)),
+    (:ann, :move(:commit)),
+    (:ann, :move(:clear)),
+    (:ann, :move(:commit)),
+    (:bo, :day(1)),
+  ])
+  expect seen.contains("Day 2 has") and seen.contains("error: ann has committed, so the day")
 }
 
 test "no news of Ann depends on her plan, as planners drop, resume, quit and join" with scenarios {

@@ -8,7 +8,7 @@ import settings
 import streams { LineReader }
 import tasks
 
-type Client { socket: net.Conn, lines: LineReader = LineReader.new_fail_fast(1024) }
+type Client { socket: net.Conn, lines: LineReader = LineReader.new_fail_fast(2048) }
 
 // Sends commands, and reads replies up to the first line that has `expected` in it.
 fn Client.ask(edit self, commands: Str, expected: Str) {
@@ -121,6 +121,12 @@ fn play_largest_schedule() {
   ann.ask("{for_every_pairing("clear", "")}{round_trips}commit\n", "Your plan is committed")
   bo.ask("{round_trips}commit\nagain\n", "It's a draw, with 79060 penalty points each.")
   ann.ask("again\n", "Day 1 has 99 legs")
+
+  ann.ask("day {"9".repeat(1024 - "day \n".size)}\n", "since the last is day 366")
+  for day in reverse 1..=366 {
+    ann.ask("day {day}\n", "Day {day} starts when bo")
+    bo.ask("day {day}\n", "Day {day} has 99 legs")
+  }
 
   if exec.stop(server, :term, 10s) is not :exited(0) { panic("the server didn't stop cleanly") }
 }
