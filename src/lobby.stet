@@ -38,6 +38,11 @@ pub type Lobby {
   claim every pub method except [disconnect, join, resume, vacate] {
     @has_same_holder(old self, :first) and @has_same_holder(old self, :second)
   }
+  // Only these change a request.
+  claim every pub method except [vacate, request_day, ask_early, drop_request, announce_day] {
+    @request_at(:first) == (old self).request_at(:first)
+      and @request_at(:second) == (old self).request_at(:second)
+  }
 
 pub fn Lobby.new() -> Lobby { Lobby {} }
 
@@ -265,26 +270,81 @@ pub fn Lobby.lone_request(self) -> DayNumber? {
 // Which command a request was made with.
 pub type Wording = again | day
 
-// Keeps a request that the rival has yet to agree to, in place of any earlier one.
-pub fn Lobby.request_day(edit self, seat: Seat, day: DayNumber, wording: Wording) {
-  require @is_taken(seat), @is_taken(seat.rival())
+// Returns true if nobody else has to ask. Otherwise the request replaces any earlier one.
+pub fn Lobby.request_day(edit self, seat: Seat, day: DayNumber, wording: Wording) -> Bool {
+  require @is_taken(seat)
+
+  if @agrees_to(seat.rival(), day) { return true }
 
   had_asked = replace(edit @planner(seat).requested_day, day) == day
   title: Text = if wording is :again { "The next day" } else { "Day {day}" }
   words: Text = if wording is :again { "again" } else { "day {day}" }
   @tell(seat, "{title} starts when {@name(seat.rival())} types {words}.")
   if not had_asked { @tell(seat.rival(), "* {@name(seat)} wants to play {words}") }
+  false
+}
+
+// Answers a `day` that comes before the reveal. Returns true if the day is to start.
+pub fn Lobby.ask_early(
+  edit self,
+  seat: Seat,
+  day: DayNumber,
+  current_day: DayNumber,
+  has_committed: Bool,
+  has_rival_committed: Bool,
+) -> Bool {
+  require @is_taken(seat), @is_taken(seat.rival()) or not has_rival_committed
+
+  // A new day would discard a committed plan, which has to be revealed.
+  until_reveal = "so the day can't change until the reveal"
+  if day == current_day {
+    @drop_request(seat)
+    @tell(seat, "You're staying on day {day}.")
+  } else if has_committed {
+    @tell(seat, "error: your plan is committed, {until_reveal}")
+  } else if has_rival_committed and @agrees_to(seat.rival(), day) {
+    @tell(seat, "error: {@name(seat.rival())} has committed, {until_reveal}")
+  } else {
+    return @request_day(seat, day, :day)
+  }
+
+  false
+}
+
+// Claims use this, since they can't call `ask_early`.
+pub fn Lobby.asked_early(
+  take self,
+  seat: Seat,
+  day: DayNumber,
+  current_day: DayNumber,
+  has_committed: Bool,
+  has_rival_committed: Bool,
+) -> (Lobby, Bool) {
+  require @is_taken(seat), @is_taken(seat.rival()) or not has_rival_committed
+
+  does_start = @ask_early(seat, day, current_day, has_committed, has_rival_committed)
+  (self, does_start)
 }
 
 pub fn Lobby.drop_request(edit self, seat: Seat) {
   if @is_taken(seat) { @planner(seat).requested_day = none }
 }
 
-pub fn Lobby.announce_day(edit self, seat: Seat, situation: Str) {
-  claim every each: Seat { @result_at(each) == (old self).result_at(each) }
+pub fn Lobby.announce_day(edit self, day: DayNumber, leg_count: Int) {
+  claim every each: Seat {
+    @result_at(each) == (old self).result_at(each) and @request_at(each) is none
+  }
 
-  @drop_request(seat)
-  @tell(seat, situation)
+  @drop_request(:first)
+  @drop_request(:second)
+  @tell(:first, @describe_day(:first, day, leg_count, false, false))
+  @tell(:second, @describe_day(:second, day, leg_count, false, false))
+}
+
+// Claims use this, since they can't call `announce_day`.
+pub fn Lobby.announced(take self, day: DayNumber, leg_count: Int) -> Lobby {
+  @announce_day(day, leg_count)
+  self
 }
 
 // Output

@@ -5,7 +5,7 @@ part proofs/days, proofs/results, proofs/seats, proofs/secrecy
 import ./command { Command, Move, Name, ParseError }
 import ./duel { Duel, Seat }
 import ./help
-import ./lobby { ClientId, Lobby, Output, Wording }
+import ./lobby { ClientId, Lobby, Output }
 import ./plan { Plan, is_all_legal }
 import ./play
 import ./schedule { Schedule }
@@ -86,6 +86,12 @@ fn Room.obey(
   now: MonotonicTime,
   new_key: fn() -> Text,
 ) {
+  claim every seat: Seat {
+    order is :resume(_)
+      or (old self).gives_up(seat, client, :command(order), now)
+      or @lobby.has_same_holder(old @lobby, seat)
+  }
+
   match (order, @lobby.seat_of(client)) {
     (:help, _) => @lobby.say(client, help.commands)
     (:rules, _) => @lobby.say(client, help.rules(@duel.day.rules))
@@ -126,16 +132,51 @@ pub fn Room.waiting_client(self) -> ClientId? {
 
 fn Room.join(edit self, client: ClientId, name: Name, now: MonotonicTime, key: Str) {
   proved require not @lobby.seats(client, :first) and not @lobby.seats(client, :second)
+  claim (old self).is_free(:first, now) or @keeps_planner(old self, :first)
+  claim (old self).is_free(:second, now) or @keeps_planner(old self, :second)
+  claim if @has_new_day(old self) { @duel.is_blank(:first) and @duel.is_blank(:second) }
+  claim @keeps_only_live_requests(old self, now)
+  claim if not (old @duel).is_revealed() { @discards_only_lapsed_plans(old self, now) }
+  claim if @has_new_day(old self)
+      and not @lobby.seats(client, :first)
+      and not @lobby.seats(client, :second) {
+    every each: Seat {
+      not @lobby.is_taken(each) or (old @lobby).request_at(each) == @day_number
+    }
+  }
 
   // A seat's hold only matters once somebody wants to sit down, so it needs no timer.
-  if @has_lapsed(:first, now) { @vacate(:first) }
-  if @has_lapsed(:second, now) { @vacate(:second) }
-  @grant_lone_request()
-
+  @free_lapsed_seats(now)
   seat = @lobby.join(client, name, key) else return
 
   // A newcomer has no part in a duel that's over.
   if @duel.is_revealed() { @start_day(@next_day()) } else { @lobby.tell(seat, @situation(seat)) }
+}
+
+fn Room.free_lapsed_seats(edit self, now: MonotonicTime) {
+  claim every seat: Seat {
+    if (old self).is_free(seat, now) {
+      not @lobby.is_taken(seat)
+    } else {
+      @keeps_planner(old self, seat)
+    }
+  }
+
+  claim @keeps_only_live_requests(old self, now)
+  claim if not (old @duel).is_revealed() {
+    @discards_only_lapsed_plans(old self, now) and identical(@lobby, (old self).freed_lobby(now))
+  }
+
+  claim if (old @duel).is_revealed() and not identical(@duel, old @duel) {
+    every seat: Seat {
+      @duel.is_blank(seat)
+        and (not @lobby.is_taken(seat) or (old @lobby).request_at(seat) == @day_number)
+    }
+  }
+
+  if @has_lapsed(:first, now) { @vacate(:first) }
+  if @has_lapsed(:second, now) { @vacate(:second) }
+  @grant_lone_request()
 }
 
 // A committed plan holds its seat until the reveal, however long its planner is away.
@@ -144,9 +185,10 @@ fn Room.has_lapsed(self, seat: Seat, now: MonotonicTime) -> Bool {
 }
 
 fn Room.vacate(edit self, seat: Seat) {
-  claim not @lobby.is_taken(seat) and @lobby.has_same_holder(old @lobby, seat.rival())
+  claim not @lobby.is_taken(seat) and @keeps_planner(old self, seat.rival())
   claim if not (old @duel).is_revealed() {
     identical(@lobby, (old @lobby).vacated(seat, is_revealed: false))
+      and (@lobby.request_at(seat.rival()) is none or not (old @lobby).is_taken(seat))
       and @day_number == old @day_number
       and @duel.has_same_side(old @duel, seat.rival())
       and identical(@duel.plan_at(seat), Plan.new(@duel.day))
@@ -166,6 +208,8 @@ fn Room.vacate(edit self, seat: Seat) {
 
 fn Room.play(edit self, seat: Seat, move: Move) {
   require @lobby.is_taken(seat)
+  claim every each: Seat { @lobby.request_at(each) == (old @lobby).request_at(each) }
+  claim not @has_new_day(old self)
 
   had_committed = @duel.has_committed(seat)
   @lobby.tell(seat, play.respond(edit @duel, seat, move))
@@ -185,6 +229,7 @@ fn Room.announce_result(edit self, seat: Seat) {
   claim (old @lobby).outputs.is_prefix_of(@lobby.outputs)
   claim @lobby.result_at(seat.rival()) == (old @lobby).result_at(seat.rival())
   claim every each: Seat { @lobby.has_same_holder(old @lobby, each) }
+  claim every each: Seat { @lobby.request_at(each) == (old @lobby).request_at(each) }
 
   :revealed(mine, theirs) = @duel.view(seat) else return
   board = scoreboard.render(@lobby.name(seat), mine, @lobby.name(seat.rival()), theirs)
@@ -195,45 +240,79 @@ fn Room.announce_result(edit self, seat: Seat) {
 
 fn Room.ask_for_next_day(edit self, seat: Seat) {
   require @lobby.is_taken(seat)
+  claim if @has_new_day(old self) {
+    @day_number == (old self).day_after() and (old @lobby).agrees_to(seat.rival(), @day_number)
+  }
+
+  claim @keeps_planner(old self, :first) and @keeps_planner(old self, :second)
 
   if not @duel.is_revealed() { return @lobby.tell(seat, "error: this day isn't over yet") }
-  @request_day(seat, @next_day(), :again)
+  day = @next_day()
+  if @lobby.request_day(seat, day, :again) { @start_day(day) }
 }
 
 fn Room.ask_for_day(edit self, seat: Seat, digits: Str) {
   require @lobby.is_taken(seat)
+  claim if @has_new_day(old self) {
+    digits.to_int() == @day_number
+      and (old @lobby).agrees_to(seat.rival(), @day_number)
+      and every each: Seat {
+        @duel.is_blank(each)
+          and @lobby.request_at(each) is none
+          and not (old self).awaits_reveal(each)
+      }
+  } else {
+    identical(@duel, old @duel)
+  }
+
+  claim if @lobby.request_at(seat) is some(day) {
+    (old @lobby).request_at(seat) == day or digits.to_int() == day
+  }
+
+  claim @lobby.request_at(seat.rival())
+    == if @has_new_day(old self) { none } else { (old @lobby).request_at(seat.rival()) }
+  claim @keeps_planner(old self, :first) and @keeps_planner(old self, :second)
+  claim if not (old @duel).is_revealed() and @schedule.find(digits) is some(day) {
+    (answered, does_start) = (old self).answer(seat, day)
+    if does_start {
+      @day_number == day
+        and identical(@duel, Duel.new(@schedule.day(day)))
+        and identical(@lobby, answered.announced(day, @duel.day.legs.size()))
+    } else {
+      not @has_new_day(old self) and identical(@lobby, answered)
+    }
+  }
 
   day = @schedule.find(digits) else {
     last = @schedule.day_count()
     return @lobby.tell(seat, "error: there is no day {digits}, since the last is day {last}")
   }
 
-  if day == @day_number and not @duel.is_revealed() {
-    @lobby.drop_request(seat)
-    return @lobby.tell(seat, "You're staying on day {day}.")
-  }
-
-  // A new day would discard a committed plan, which has to be revealed.
-  until_reveal = "so the day can't change until the reveal"
-  if @duel.is_waiting(seat) {
-    @lobby.tell(seat, "error: your plan is committed, {until_reveal}")
-  } else if @duel.is_waiting(seat.rival()) and @lobby.agrees_to(seat.rival(), day) {
-    @lobby.tell(seat, "error: {@lobby.name(seat.rival())} has committed, {until_reveal}")
+  does_start = if @duel.is_revealed() {
+    @lobby.request_day(seat, day, :day)
   } else {
-    @request_day(seat, day, :day)
+    @lobby.ask_early(
+      seat,
+      day,
+      @day_number,
+      @duel.has_committed(seat),
+      @duel.has_committed(seat.rival()),
+    )
   }
-}
 
-fn Room.request_day(edit self, seat: Seat, day: DayNumber, wording: Wording) {
-  require @lobby.is_taken(seat)
-  proved require day <= @schedule.day_count()
-
-  if @lobby.agrees_to(seat.rival(), day) { return @start_day(day) }
-  @lobby.request_day(seat, day, wording)
+  if does_start { @start_day(day) }
 }
 
 // After the reveal, a planner may have been waiting only for a rival who has now left.
 fn Room.grant_lone_request(edit self) {
+  claim if (old @duel).is_revealed() and (old @lobby).lone_request() is some(day) {
+    @day_number == day and not @duel.is_revealed()
+  } else {
+    identical(self, old self)
+  }
+
+  claim @keeps_planner(old self, :first) and @keeps_planner(old self, :second)
+
   if @duel.is_revealed() and @lobby.lone_request() is some(day) { @start_day(day) }
 }
 
@@ -242,15 +321,14 @@ fn Room.next_day(self) -> DayNumber { @day_number % @schedule.day_count() + 1 }
 fn Room.start_day(edit self, day: DayNumber) {
   proved require day <= @schedule.day_count()
   claim @day_number == day and not @duel.is_revealed()
-  claim every each: Seat {
-    @duel.is_blank(each)
-      and @lobby.has_same_holder(old @lobby, each)
-      and @lobby.result_at(each) == (old @lobby).result_at(each)
-  }
+  claim @keeps_planner(old self, :first) and @keeps_planner(old self, :second)
+  claim every each: Seat { @duel.is_blank(each) and @lobby.request_at(each) is none }
+  claim identical(@duel, Duel.new(@schedule.day(day)))
+  claim identical(@lobby, (old @lobby).announced(day, @duel.day.legs.size()))
 
   @day_number = day
   @duel = Duel.new(@schedule.day(day))
-  for seat in Seat.all { @lobby.announce_day(seat, @situation(seat)) }
+  @lobby.announce_day(day, @duel.day.legs.size())
 }
 
 fn Room.situation(self, seat: Seat) -> Text {

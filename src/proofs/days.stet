@@ -2,9 +2,44 @@
 // event, and its claims say what can come of that.
 part of room
 
-// Rule 1. Nothing changes the schedule, and a day gives way only after its reveal, to the next one.
-pub fn days_are_played_in_order(
+spec fn Room.last_day(self) -> Int {
+  if @schedule is :own(days) { days.size } else { 9999 }
+}
+
+spec fn Room.day_after(self) -> Int {
+  if @day_number == @last_day() { 1 } else { @day_number + 1 }
+}
+
+// After a reveal, the new day may have the same number.
+spec fn Room.has_new_day(self, before: Room) -> Bool {
+  @day_number != before.day_number or (before.duel.is_revealed() and not @duel.is_revealed())
+}
+
+// Whether the planner at this seat is asking for the day, by this event or else by an earlier one.
+spec fn Room.asks_for(self, day: Int, seat: Seat, client: ClientId, event: Event) -> Bool {
+  match event {
+    :command(:day(digits)) if @lobby.seats(client, seat) => digits.to_int() == day
+    :command(:again) if @lobby.seats(client, seat) => @duel.is_revealed() and day == @day_after()
+    else => @lobby.request_at(seat) is some(requested) and requested == day
+  }
+}
+
+// Whether a `join` has added no request, and has ended each one that it should.
+spec fn Room.keeps_only_live_requests(self, before: Room, now: MonotonicTime) -> Bool {
+  every seat: Seat {
+    @lobby.request_at(seat) is none
+      or (@lobby.request_at(seat) == before.lobby.request_at(seat)
+        and not @has_new_day(before)
+        and not before.is_free(seat, now)
+        and not before.has_lapsed(seat.rival(), now))
+  }
+}
+
+// Rules 1 and 9. Nothing changes the schedule, and a day gives way only to one that was asked for,
+// or to the next one when a newcomer joins after the reveal.
+pub fn a_day_changes_only_as_asked(
   edit room: Room,
+  seat: Seat,
   client: ClientId,
   event: Event,
   now: MonotonicTime,
@@ -14,16 +49,111 @@ pub fn days_are_played_in_order(
   spec before = old room
 
   claim identical(room.schedule, before.schedule)
-  claim if before.duel.is_revealed() and not room.duel.is_revealed() {
-    last = if before.schedule is :own(days) { days.size } else { 9999 }
-    room.day_number == if before.day_number == last { 1 } else { before.day_number + 1 }
-  } else {
-    room.day_number == before.day_number and identical(room.duel.day, before.duel.day)
+  claim room.has_new_day(before) or identical(room.duel.day, before.duel.day)
+  claim if room.has_new_day(before) and not before.duel.is_revealed() {
+    event is :command(:day(_))
+      and before.lobby.seat_of(client) is not none
+      and (before.asks_for(room.day_number, seat, client, event) or not before.lobby.is_taken(seat))
   }
 
-  spec count = room.schedule.day_count()
-  prove room.day_number % count == if room.day_number == count { 0 } else { room.day_number }
+  claim if room.has_new_day(before) {
+    before.asks_for(room.day_number, :first, client, event)
+      or before.asks_for(room.day_number, :second, client, event)
+      or (event is :command(:join(_)) and room.day_number == before.day_after())
+  }
+
+  proof the_next_day_wraps(room)
   _ = room.handle(client, event, now, () => key)
+}
+
+proof fn the_next_day_wraps(room: Room) { claim room.next_day() == room.day_after() }
+
+// Rule 9 relies on the requests that are kept. Each is its planner's own, and none outlasts its
+// day, or a rival who leaves before the reveal.
+pub fn only_its_planner_makes_a_request(
+  edit room: Room,
+  seat: Seat,
+  client: ClientId,
+  event: Event,
+  now: MonotonicTime,
+  key: Str,
+) {
+  proved require room.is_idle()
+  spec before = old room
+
+  // A `join` from a client who has a seat frees none.
+  spec is_seated_join = event is :command(:join(_)) and before.lobby.seat_of(client) is not none
+
+  claim if room.lobby.request_at(seat) is some(day) {
+    before.lobby.request_at(seat) == day or before.asks_for(day, seat, client, event)
+  }
+
+  claim if room.has_new_day(before)
+      or (before.gives_up(seat, client, event, now) and not is_seated_join) {
+    room.lobby.request_at(seat) is none
+  }
+
+  claim if not before.duel.is_revealed()
+      and before.lobby.is_taken(seat.rival())
+      and before.gives_up(seat.rival(), client, event, now)
+      and not is_seated_join {
+    room.lobby.request_at(seat) is none
+  }
+
+  proof the_next_day_wraps(room)
+  _ = room.handle(client, event, now, () => key)
+}
+
+// Rule 10, and that a new day starts with nothing planned.
+pub fn a_new_day_costs_only_the_plans(
+  edit room: Room,
+  seat: Seat,
+  client: ClientId,
+  event: Event,
+  now: MonotonicTime,
+  key: Str,
+) {
+  proved require room.is_idle()
+  spec before = old room
+
+  claim if room.has_new_day(before) { room.duel.is_blank(seat) }
+  claim if room.has_new_day(before) and not before.gives_up(seat, client, event, now) {
+    room.keeps_planner(before, seat)
+  }
+
+  _ = room.handle(client, event, now, () => key)
+}
+
+// What a seated planner's `day` does: it's refused, withdraws a request, starts the day or is kept.
+pub fn a_day_is_asked_for(
+  edit room: Room,
+  seat: Seat,
+  client: ClientId,
+  digits: Text,
+  now: MonotonicTime,
+  key: Str,
+) {
+  proved require room.is_idle(), room.lobby.seats(client, seat)
+  spec before = old room
+
+  claim match digits.to_int() {
+    some(day) if 1 <= day <= before.last_day() => {
+      is_agreed =
+        not before.lobby.is_taken(seat.rival()) or before.lobby.request_at(seat.rival()) == day
+      if day == before.day_number and not before.duel.is_revealed() {
+        identical(room.duel, before.duel) and room.lobby.request_at(seat) is none
+      } else if before.awaits_reveal(seat) or (before.awaits_reveal(seat.rival()) and is_agreed) {
+        identical(room, before)
+      } else if is_agreed {
+        room.has_new_day(before) and room.day_number == day
+      } else {
+        identical(room.duel, before.duel) and room.lobby.request_at(seat) == day
+      }
+    }
+    else => identical(room, before)
+  }
+
+  _ = room.handle(client, :command(:day(digits)), now, () => key)
 }
 
 // Rule 2. A plan is accepted and scored by its own day's rules, and those are what anyone is shown.

@@ -52,7 +52,7 @@ spec fn Room.has_verdict(self, seat: Seat) -> Bool {
 }
 
 // A finished duel stays up until a newcomer sits down, or everyone who's left has asked for the
-// next day.
+// day that starts.
 pub fn nobody_is_rushed_to_the_next_day(
   edit room: Room,
   seat: Seat,
@@ -65,11 +65,11 @@ pub fn nobody_is_rushed_to_the_next_day(
   spec before = old room
   claim room.duel.is_revealed()
     or not room.lobby.is_taken(seat)
-    or before.lobby.request_at(seat) == room.day_number
-    or (event is :command(:again) and before.lobby.seats(client, seat))
+    or before.asks_for(room.day_number, seat, client, event)
     or (event is :command(:join(_))
       and not (before.lobby.seats(client, :first) or before.lobby.seats(client, :second))
       and (room.lobby.seats(client, :first) or room.lobby.seats(client, :second)))
 
+  proof the_next_day_wraps(room)
   _ = room.handle(client, event, now, () => key)
 }

@@ -24,6 +24,25 @@ spec fn Room.gives_up(
     or (event is :command(:join(_)) and @is_free(seat, now))
 }
 
+// Whether the seat has the same planner as before, with the same key, connection and last result.
+spec fn Room.keeps_planner(self, before: Room, seat: Seat) -> Bool {
+  @lobby.has_same_holder(before.lobby, seat)
+    and @lobby.result_at(seat) == before.lobby.result_at(seat)
+}
+
+spec fn Room.discards_only_lapsed_plans(self, before: Room, now: MonotonicTime) -> Bool {
+  @day_number == before.day_number
+    and identical(@duel.day, before.duel.day)
+    and not @duel.is_revealed()
+    and every seat: Seat {
+      if before.has_lapsed(seat, now) {
+        @duel.is_blank(seat) and identical(@duel.plan_at(seat), Plan.new(before.duel.day))
+      } else {
+        @duel.has_same_side(before.duel, seat)
+      }
+    }
+}
+
 // No client can keep the room busy forever.
 pub fn every_event_ends(
   edit room: Room,
@@ -54,18 +73,21 @@ pub fn only_its_planner_edits_a_plan(
     and not before.duel.has_committed(seat)
 
   // Until the reveal, a plan changes only by its planner's move before committing, or is discarded
-  // when that planner gives up the seat.
+  // when that planner gives up the seat, or asks for another day and hasn't committed.
   claim if not before.duel.is_revealed() {
     room.duel.has_same_side(before.duel, seat)
       or is_own_edit
       or (before.gives_up(seat, client, event, now) and room.duel.is_blank(seat))
+      or (room.has_new_day(before)
+        and not before.duel.has_committed(seat)
+        and (before.asks_for(room.day_number, seat, client, event)
+          or not before.lobby.is_taken(seat))
+        and room.duel.is_blank(seat))
   }
 
-  // After the reveal, the duel stays as it is until the next day's replaces it.
+  // After the reveal, the duel stays as it is until a new day's replaces it.
   claim if before.duel.is_revealed() {
-    identical(room.duel, before.duel)
-      or (room.day_number == before.day_number % before.schedule.day_count() + 1
-        and room.duel.is_blank(seat))
+    identical(room.duel, before.duel) or room.duel.is_blank(seat)
   }
 
   _ = room.handle(client, event, now, () => key)

@@ -13,6 +13,23 @@ spec fn Room.differs_only_in_plan(self, other: Room, secret: Seat) -> Bool {
     and @duel.looks_the_same(other.duel, secret.rival())
 }
 
+// The lobby once its lapsed seats are freed, before the reveal. That reads neither plan.
+spec fn Room.freed_lobby(self, now: MonotonicTime) -> Lobby {
+  halfway = if @has_lapsed(:first, now) { @lobby.vacated(:first, false) } else { @lobby }
+  if @has_lapsed(:second, now) { halfway.vacated(:second, false) } else { halfway }
+}
+
+// What the lobby makes of a `day` before the reveal. That reads neither plan.
+spec fn Room.answer(self, seat: Seat, day: DayNumber) -> (Lobby, Bool) {
+  @lobby.asked_early(
+    seat,
+    day,
+    @day_number,
+    @duel.has_committed(seat),
+    @duel.has_committed(seat.rival()),
+  )
+}
+
 // Two rooms that differ only in one plan, which isn't revealed, and a client that's about to act.
 pub type Trial {
   one: Room,
@@ -80,12 +97,23 @@ pub fn events_ignore_plan(take trial: Trial, event: Event) -> Aftermath {
 fn run_day(take trial: Trial, digits: Text) -> Aftermath {
   claim result.tells_nothing()
 
-  trial.run(:command(:day(digits)))
+  prove trial.one.schedule.day_count() == trial.other.schedule.day_count()
+  prove trial.one.schedule.find(digits) == trial.other.schedule.find(digits)
+  event = Event.command(:day(digits))
+  seat = trial.one.lobby.seat_of(trial.client) else return trial.run(event)
+  day = trial.one.schedule.find(digits) else return trial.run(event)
+  prove identical(trial.one.answer(seat, day), trial.other.answer(seat, day))
+  trial.run(event)
 }
 
 fn run_join(take trial: Trial, name: Name) -> Aftermath {
   claim result.tells_nothing()
 
+  prove every seat: Seat {
+    trial.one.has_lapsed(seat, trial.now) == trial.other.has_lapsed(seat, trial.now)
+  }
+
+  prove identical(trial.one.freed_lobby(trial.now), trial.other.freed_lobby(trial.now))
   trial.run(:command(:join(name)))
 }
 
