@@ -133,6 +133,14 @@ pub spec fn Lobby.has_newcomer(self, seat: Seat, client: ClientId, name: Str, ke
     and @result_at(seat) is none
 }
 
+// Whether all that has changed is that this seat's planner is sent one more text.
+pub spec fn Lobby.has_only_told(self, before: Lobby, seat: Seat) -> Bool {
+  identical((@planners, @visitors), (before.planners, before.visitors))
+    and @outputs.size == before.outputs.size + 1
+    and @outputs[before.outputs.size] is :say(receiver, _)
+    and @seats(receiver, seat)
+}
+
 pub spec fn Lobby.name_at(self, seat: Seat) -> Text? { @planners[Int(seat)]?.name }
 pub spec fn Lobby.key_at(self, seat: Seat) -> Text? { @planners[Int(seat)]?.key }
 pub spec fn Lobby.result_at(self, seat: Seat) -> Text? { @planners[Int(seat)]?.last_result }

@@ -209,7 +209,11 @@ fn Room.vacate(edit self, seat: Seat) {
 fn Room.play(edit self, seat: Seat, move: Move) {
   require @lobby.is_taken(seat)
   claim every each: Seat { @lobby.request_at(each) == (old @lobby).request_at(each) }
-  claim not @has_new_day(old self)
+  claim not @has_new_day(old self) and @duel.has_same_side(old @duel, seat.rival())
+  claim if @lobby.client_at(seat) is not none
+      and @duel.has_committed(seat) == (old @duel).has_committed(seat) {
+    @lobby.has_only_told(old @lobby, seat) and @duel.looks_the_same(old @duel, seat.rival())
+  }
 
   had_committed = @duel.has_committed(seat)
   @lobby.tell(seat, play.respond(edit @duel, seat, move))
