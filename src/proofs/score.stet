@@ -22,10 +22,6 @@ proof fn deadheads_add_up(plan: Plan) {
     each_flown_once(pairing.steps, ids)
   }
 
-  prove every leg in ids {
-    crews_flying(plan, leg) == plan.pairings.sum(pairing => Int(flies(pairing.steps, leg)))
-  }
-
   sum_by_rows_or_columns(
     plan.pairings,
     ids,
@@ -33,15 +29,14 @@ proof fn deadheads_add_up(plan: Plan) {
     pairing => pairing.steps.count(step => step.role is :flying),
     leg => crews_flying(plan, leg),
   )
+
+  // Every step is either flown or a deadhead.
   prove every pairing in plan.pairings {
     pairing.steps.size
       == pairing.steps.count(step => step.role is :flying)
         + pairing.steps.count(step => step.role is :deadhead)
   }
 
-  prove plan.pairings.sum(pairing => pairing.steps.size)
-    == plan.pairings.sum(pairing => pairing.steps.count(step => step.role is :flying))
-      + plan.pairings.sum(pairing => pairing.steps.count(step => step.role is :deadhead))
   prove every at in 0..ids.size { ids[at] == plan.day.legs.id_at(at) }
   prove every at in 0..ids.size {
     is_uncovered(plan, at + 1) == (crews_flying(plan, ids[at]) == 0)
