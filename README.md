@@ -34,6 +34,7 @@ Each planner connects, as with `nc 127.0.0.1 9000`, and types commands. This is 
 | `plan` | Shows your pairings, and the legs that are still uncovered |
 | `commit` | Hands in your plan, for good |
 | `result`, `again` | Shows your last finished duel, or asks to play the next day |
+| `day N` | Asks to [play day N](#picking-the-day) |
 | `resume KEY` | Gets your seat and plan back on a new connection |
 | `quit` | Gives up your seat and your plan |
 | `help`, `rules` | Explains all this |
@@ -49,6 +50,19 @@ At any other time, an hour of silence closes your connection, and once you've be
 the next `join` by anyone frees your seat. Those minutes count from the end of your connection, even if
 that was before the reveal. So an abandoned plan blocks its seat only until somebody commits against it.
 When your seat is freed, your key and your result go with it.
+
+## Picking the day
+
+`day 7` asks for day 7, while you're planning or after a reveal. It starts, with empty plans, once every
+seated planner has asked for it, so at once if you have no rival. You keep your seat, your key and your
+last result, and later days follow on from it. After a reveal, `again` asks for the next day.
+
+You have one request at most, and a new one replaces it. Asking for the day that you're on withdraws your
+request, or after the reveal asks to replay it. If your rival gives up the seat, your request is granted
+after a reveal, and dropped before one.
+
+A committed plan is never discarded for another day. From your commit until the reveal, you can't ask for
+one, and your rival can't start one that you asked for earlier.
 
 ## The rules
 
@@ -128,7 +142,15 @@ for any bases, turn and limits. The claims about the room as a whole are in src/
 Proved, of days:
 - A duel on your own schedule has exactly the legs, bases, turn and limits that were read for its day.
   Numbering the legs drops, adds and alters none, and keeps ties in order. Reading the file is only tested.
-- A day gives way only after its reveal, and only to the next one, or to day 1 after the last.
+- Before its reveal, a day gives way only to one that every seated planner is asking for, and only if
+  neither has committed. After it, the new day is one that was asked for, or the next one if a newcomer
+  joins. Day 1 follows the last.
+- A request is made only by its planner's `day` or `again`. It ends when any day starts, when its planner
+  gives up the seat, or when the rival does before the reveal.
+- A seated planner's `day` starts the day, is kept as a request, withdraws one or is refused, just as
+  described above. A refused one changes nothing.
+- A new day starts with empty plans. A planner who isn't giving up the seat keeps it, along with the
+  name, the key and the last result.
 - The reply to `rules` is made from the bases, turn and limits that both plans are accepted and scored by.
   A made-up day's are those given above.
 - The legs that are found to be out of reach are exactly those that no accepted pairing can hold. Putting
@@ -144,8 +166,8 @@ Proved, of pairings and plans:
   only the pairing that it names, and a refused one changes nothing. Until the commit, an edit is
   refused only if a leg or a position that it names isn't there.
 - Until the reveal, a plan changes only by its planner's moves before committing, or is discarded when
-  they give up the seat. After it, neither plan changes until the next day's duel replaces them,
-  which takes a newcomer, or `again` from everyone who's still seated.
+  they give up the seat or a day that they asked for starts. After it, neither plan changes until a new
+  day's duel replaces them, which takes a newcomer, or a request for that day from everyone who's still seated.
 - Once you have committed, nothing but your own `quit` takes away your plan, your name or your key
   before the reveal, however long that takes. A valid commit from the other seat brings the reveal, with
   that plan, even if you're away.
@@ -181,6 +203,8 @@ Only tested:
 - That each key is new, and is sent only to its planner. Whoever has a key can read that seat's plan.
 - That a valid `join`, `resume` or `again` is granted, that a `join` frees a seat that's no longer held,
   and that the result is sent at the reveal.
+- That a request lasts until something ends it, that it's granted when the rival leaves after a reveal,
+  and what each planner is told of it. Requests are compared with a plain model.
 - Reading commands, and what each edit does to its pairing. Edits are compared with a plain model.
 - Reading a schedule, refusing a wrong one, and starting on the day that `--day` names. Generated schedules
   have to read back as they were written, and the largest is played on the built server.
