@@ -136,21 +136,25 @@ If anything is wrong, the server exits with status 2 before it listens, and says
 ## What's proved, and what's only tested
 
 The proofs are about the *room*, which is given each client's commands and says what to send to whom.
-They stop at the sockets, and at the reading of a line into a command or a file into days. They hold
-for any bases, turn and limits. The claims about the room as a whole are in src/proofs/.
+Except that the server never panics, they don't cover the sockets, or reading a command or a schedule.
+They hold for any bases, turn and limits, but only while the server runs, and they say nothing of how long
+a reply takes. The claims about the room as a whole are in src/proofs/.
+
+Below, you *lose your seat* if you `quit`, or if a client with no seat sends `join` once you've been away
+for 10 minutes. No `join` does that while your committed plan is waiting for the reveal.
 
 Proved, of days:
 - A duel on your own schedule has exactly the legs, bases, turn and limits that were read for its day.
   Numbering the legs drops, adds and alters none, and keeps ties in order. Reading the file is only tested.
 - Before its reveal, a day gives way only to one that every seated planner is asking for, and only if
-  neither has committed. After it, the new day is one that was asked for, or the next one if a newcomer
-  joins. Day 1 follows the last.
-- A request is made only by its planner's `day` or `again`. It ends when any day starts, when its planner
-  gives up the seat, or when the rival does before the reveal.
+  neither has committed. After the reveal, it gives way only to one that everyone who's still seated has
+  asked for, or to the next one if a newcomer joins. Day 1 follows the last.
+- Only your own `day` or `again` makes a request for you. It ends when any day starts, when you lose your
+  seat, or when your rival loses theirs before the reveal.
 - A seated planner's `day` starts the day, is kept as a request, withdraws one or is refused, just as
   described above. A refused one changes nothing.
-- A new day starts with empty plans. A planner who isn't giving up the seat keeps it, along with the
-  name, the key and the last result.
+- A new day starts with empty plans, and doesn't cost you your seat, name, key or last result. The `quit`
+  or `join` that starts it can still lose you your seat.
 - The reply to `rules` is made from the bases, turn and limits that both plans are accepted and scored by.
   A made-up day's are those given above.
 - The legs that are found to be out of reach are exactly those that no accepted pairing can hold. Putting
@@ -165,21 +169,21 @@ Proved, of pairings and plans:
 - A seated planner's edit or commit is made in their own plan, and answered to them. An edit changes
   only the pairing that it names, and a refused one changes nothing. Until the commit, an edit is
   refused only if a leg or a position that it names isn't there.
-- Until the reveal, a plan changes only by its planner's moves before committing, or is discarded when
-  they give up the seat or a day that they asked for starts. After it, neither plan changes until a new
-  day's duel replaces them, which takes a newcomer, or a request for that day from everyone who's still seated.
+- Until the reveal, only your own edits change your plan, and only before you commit. It's discarded only
+  if you lose your seat, or a day that you asked for starts. After the reveal, neither plan changes until
+  a new day starts.
 - Once you have committed, nothing but your own `quit` takes away your plan, your name or your key
   before the reveal, however long that takes. A valid commit from the other seat brings the reveal, with
-  that plan, even if you're away.
+  that plan, even if you're away. From then on you can lose your seat, and with it a result that you
+  haven't read.
 
 Proved, of secrecy and seats:
 - Until both have committed, nothing that the room sends to anyone else depends on what your plan
   holds, or on which edits you made or how many. That covers replies, refusals and news, whoever
-  connects, joins, drops, resumes or quits. Your rival does learn when you commit. The proof says
-  nothing of how long a reply takes, or of when the sockets drop a silent or slow connection.
-- A client gets a seat only by giving its key, or by joining one that's open or whose planner has been
-  away for 10 minutes and has no committed plan that's waiting for the reveal. Those minutes count from
-  the end of that planner's own connection. A newcomer finds an empty plan, and no earlier result.
+  connects, joins, drops, resumes or quits. Your rival does learn when you commit. Timing isn't part of
+  the secret: a reply's delay can hint at your plan's size, and a drop for silence shows that you were idle.
+- Nobody gets your seat without your key, unless you lose it. Your 10 minutes count from the end of your
+  own connection. A newcomer finds an empty plan, and no earlier result.
 
 Proved, of scoring:
 - Each leg that no crew flies counts once, however many pairings there are. Deadheads and breaches are
@@ -189,8 +193,8 @@ Proved, of scoring:
 
 Proved, of the whole server:
 - It never panics, whatever clients send or a schedule holds, so no check at run time can stop it. The
-  room also finishes answering every command. These don't cover running out of memory, and they rely on
-  the claims of Stet's own libraries.
+  room also finishes answering every command, though one client can keep the others waiting. These don't
+  cover running out of memory, and they rely on the claims of Stet's own libraries.
 
 Only tested:
 - The sockets: that a line is credited to the client that sent it, that each text goes to the client
@@ -202,7 +206,7 @@ Only tested:
   news puts 2 MiB behind is dropped.
 - That each key is new, and is sent only to its planner. Whoever has a key can read that seat's plan.
 - That a valid `join`, `resume` or `again` is granted, that a `join` frees a seat that's no longer held,
-  and that the result is sent at the reveal.
+  that the result is sent at the reveal, and that `result` still shows it later, as after a `resume`.
 - That a request lasts until something ends it, that it's granted when the rival leaves after a reveal,
   and what each planner is told of it. Requests are compared with a plain model.
 - Reading commands, and what each edit does to its pairing. Edits are compared with a plain model.
