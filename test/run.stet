@@ -25,24 +25,40 @@ fn for_every_pairing(verb: Str, legs: Str) -> Text {
 }
 
 fn main() {
-  play_made_up_day()
-  play_largest_schedule()
+  with_server(["--day", "1"], () => play_made_up_day())
+
+  refuse_oversized_schedule()
+  io.save("largest.txt", largest_schedule(2 << 20))
+  with_server(["--schedule", "largest.txt", "--day", "366"], () => play_largest_schedule())
 }
 
-fn play_made_up_day() {
+fn server_port() -> net.Port { settings.port("PORT") else panic("PORT isn't set") }
+
+fn server_command(flags: [Text]) -> exec.Command {
   program = Env.get("PROGRAM") else panic("PROGRAM isn't set")
-  port = settings.port("PORT") else panic("PORT isn't set")
-  command = exec.any_program(program, ["--listen", "127.0.0.1:{port}", "--day", "1"])
-  :started(server) = exec.start(command, exec.Start { output: :pipe, error: :inherit })
-    else panic("the server didn't start")
+  exec.any_program(program, ["--listen", "127.0.0.1:{server_port()}"][..] + flags)
+}
+
+fn with_server<E>(flags: [Text], scenario: fn() fails E) {
+  :started(server) = exec.start(server_command(flags), exec.Start {
+    output: :pipe,
+    error: :inherit,
+  }) else panic("the server didn't start")
+
   if Exec.stream(server, :output)?.next() is none { panic("the server didn't start") }
+  scenario()
+  if exec.stop(server, :term, 10s) is not :exited(0) { panic("the server didn't stop cleanly") }
+}
 
+fn connect() -> Client { Client { socket: net.connect("127.0.0.1", server_port()) } }
+
+fn play_made_up_day() {
   // More silent clients than the server has connections don't keep the planners out.
-  var crowd = List<net.Conn>()
-  for _ in 0..200 { crowd.push(net.connect("127.0.0.1", port)) }
+  var crowd = List<Client>()
+  for _ in 0..200 { crowd.push(connect()) }
 
-  var ann = Client { socket: net.connect("127.0.0.1", port) }
-  var bo = Client { socket: net.connect("127.0.0.1", port) }
+  var ann = connect()
+  var bo = connect()
   ann.ask("join ann\n", "Day 1 has 23 legs")
   bo.ask("join bo\n", "Your rival is ann")
 
@@ -53,7 +69,7 @@ fn play_made_up_day() {
 
   // The duel goes on while a client asks for far more than it reads. That client has finished
   // sending, and still gets every reply once it reads them.
-  var flooder = Client { socket: net.connect("127.0.0.1", port) }
+  var flooder = connect()
   flooder.socket.add("{"help\n".repeat(12_000)}plan\n")
   Net.shutdown(flooder.socket)
   bo.ask("add A 1 3 9\ncommit\n", "Your plan is committed")
@@ -68,8 +84,6 @@ fn play_made_up_day() {
   )
   ann.ask("commit\n", "bo wins, with 2000 penalty points to 4900.")
   bo.ask("", "bo wins, with 2000 penalty points to 4900.")
-
-  if exec.stop(server, :term, 10s) is not :exited(0) { panic("the server didn't stop cleanly") }
 }
 
 // Has 366 days of 99 legs, which run past midnight, and 8 bases. Commas pad it to `size` bytes.
@@ -83,31 +97,18 @@ fn largest_schedule(size: Size) -> Text {
   "bases CCC DDD EEE FFF GGG HHH III AAA\nturn 5\n{days}".pad_end(size, ',')
 }
 
-fn play_largest_schedule() {
-  program = Env.get("PROGRAM") else panic("PROGRAM isn't set")
-  port = settings.port("PORT") else panic("PORT isn't set")
-  command = exec.any_program(program, [
-    "--listen",
-    "127.0.0.1:{port}",
-    "--schedule",
-    "largest.txt",
-    "--day",
-    "366",
-  ])
-
+fn refuse_oversized_schedule() {
   io.save("largest.txt", largest_schedule((2 << 20) + 1))
+  command = server_command(["--schedule", "largest.txt", "--day", "366"])
   :started(refuser) =
     exec.start(command, exec.Start { output: :pipe }) else panic("the server didn't start")
   if Exec.stream(refuser, :output)?.next() is not none { panic("a file over 2 MiB was taken") }
   if Exec.wait(refuser) is not :exited(2) { panic("the refusal's status wasn't 2") }
+}
 
-  io.save("largest.txt", largest_schedule(2 << 20))
-  :started(server) = exec.start(command, exec.Start { output: :pipe, error: :inherit })
-    else panic("the server didn't start")
-  if Exec.stream(server, :output)?.next() is none { panic("the server didn't start") }
-
-  var ann = Client { socket: net.connect("127.0.0.1", port) }
-  var bo = Client { socket: net.connect("127.0.0.1", port) }
+fn play_largest_schedule() {
+  var ann = connect()
+  var bo = connect()
   ann.ask("join ann\n", "Day 366 has 99 legs")
   bo.ask("join bo\n", "Your rival is ann")
 
@@ -127,6 +128,4 @@ fn play_largest_schedule() {
     ann.ask("day {day}\n", "Day {day} starts when bo")
     bo.ask("day {day}\n", "Day {day} has 99 legs")
   }
-
-  if exec.stop(server, :term, 10s) is not :exited(0) { panic("the server didn't stop cleanly") }
 }
