@@ -1085,3 +1085,31 @@ test "a newcomer plays the day that was asked for, unless the asker's seat is fr
     expect join("cy").contains("\nDay {day} has")
   })
 }
+
+// Hanging up without reading
+
+test "a planner comes back in time, though her rival has just flooded and hung up" with scenarios {
+  settings = ["--listen", "127.0.0.1:8090", "--schedule", "shuttle.txt"]
+  scenarios.run(main, settings: settings, files: [("shuttle.txt", shuttle(99).bytes)], () => {
+    resume = resume_line(join("ann"))
+    _ = join("bo")
+    all_legs = screens.spaced(List.filled_by(99, at => 99 - at))
+    for letter in 0..26 {
+      _ = send("bo", "add {screens.letter_name(letter)} {all_legs}\n")
+    }
+
+    _ = send("ann", "add A 1 2\n")
+    close("ann")
+
+    wait(565s)
+    _ = write_bytes("bo", "plan\n".repeat(13_000), 0s)
+    wait(500ms)
+    close("bo")
+    wait(4500ms)
+    connect("ann")
+    expect send("ann", resume).starts_with("Welcome back, ann.")
+    expect send("ann", "plan\n").starts_with("Pairing A is accepted.")
+    wait(10s)
+    expect join("cy") == "error: both seats are taken\n"
+  })
+}

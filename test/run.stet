@@ -8,6 +8,9 @@ import settings
 import streams { LineReader }
 import tasks
 
+const letters = "ABCDEFGHIJKLMNOPQRSTUVWXYZ"
+const shuttle: List<Text> = ["--schedule", "shuttle.txt"]
+
 type Client { socket: net.Conn, lines: LineReader = LineReader.new_fail_fast(2048) }
 
 // Sends commands, and reads replies up to the first line that has `expected` in it.
@@ -21,7 +24,7 @@ fn Client.ask(edit self, commands: Str, expected: Str) {
 }
 
 fn for_every_pairing(verb: Str, legs: Str) -> Text {
-  "ABCDEFGHIJKLMNOPQRSTUVWXYZ".char_list().map(letter => "{verb} {letter} {legs}\n").join("")
+  letters.char_list().map(letter => "{verb} {letter} {legs}\n").join("")
 }
 
 fn main() {
@@ -30,6 +33,11 @@ fn main() {
   refuse_oversized_schedule()
   io.save("largest.txt", largest_schedule(2 << 20))
   with_server(["--schedule", "largest.txt", "--day", "366"], () => play_largest_schedule())
+
+  io.save("shuttle.txt", "bases AAA\nturn 5\nday\n{shuttle_legs("")}")
+  with_server(shuttle, () => flood_and_hang_up(blank_count: 0, plan_count: 13_000))
+  with_server(shuttle, () => flood_and_hang_up(blank_count: 20_000_000, plan_count: 200_000))
+  with_server(["--day", "1"], () => commit_and_hang_up())
 }
 
 fn server_port() -> net.Port { settings.port("PORT") else panic("PORT isn't set") }
@@ -86,15 +94,25 @@ fn play_made_up_day() {
   bo.ask("", "bo wins, with 2000 penalty points to 4900.")
 }
 
-// Has 366 days of 99 legs, which run past midnight, and 8 bases. Commas pad it to `size` bytes.
-fn largest_schedule(size: Size) -> Text {
+// 99 legs, back and forth between two airports. Each time ends in `suffix`.
+fn shuttle_legs(suffix: Str) -> Text {
   legs = List.filled_by(99, at => {
     (from, to) = if at % 2 == 0 { ("AAA", "BBB") } else { ("BBB", "AAA") }
-    "{from} {at / 6}:{at % 6}0+1 {to} {at / 6}:{at % 6}5+1\n"
+    "{from} {at / 6}:{at % 6}0{suffix} {to} {at / 6}:{at % 6}5{suffix}\n"
   })
 
-  days = "day\n{legs.join("")}".repeat(366)
+  legs.join("")
+}
+
+// Has 366 days of 99 legs, which run past midnight, and 8 bases. Commas pad it to `size` bytes.
+fn largest_schedule(size: Size) -> Text {
+  days = "day\n{shuttle_legs("+1")}".repeat(366)
   "bases CCC DDD EEE FFF GGG HHH III AAA\nturn 5\n{days}".pad_end(size, ',')
+}
+
+// Puts all 99 legs in every pairing, backward, which makes the longest reply to `plan`.
+fn largest_plan() -> Text {
+  for_every_pairing("add", List.filled_by(99, at => "{99 - at}").join(" "))
 }
 
 fn refuse_oversized_schedule() {
@@ -112,8 +130,7 @@ fn play_largest_schedule() {
   ann.ask("join ann\n", "Day 366 has 99 legs")
   bo.ask("join bo\n", "Your rival is ann")
 
-  backward = List.filled_by(99, at => "{99 - at}").join(" ")
-  ann.ask(for_every_pairing("add", backward) + "plan\n", "Uncovered legs: none")
+  ann.ask(largest_plan() + "plan\n", "Uncovered legs: none")
   ann.ask("legs\n", "Out of reach: 99")
 
   // One leg is uncovered, 25 extra crews ride each of the other 98, and each pairing has 3
@@ -128,4 +145,52 @@ fn play_largest_schedule() {
     ann.ask("day {day}\n", "Day {day} starts when bo")
     bo.ask("day {day}\n", "Day {day} has 99 legs")
   }
+}
+
+// Floods
+
+// Returns Ann, Bo, and Bo's line for resuming.
+fn seat_both() -> (Client, Client, Text) {
+  var ann = connect(), bo = connect()
+  ann.ask("join ann\n", "You have no rival yet")
+  bo.ask("join bo\n", "Hello, bo.")
+  resume = "resume {bo.lines.line().utf8_lossy().last_bytes(32)}\n"
+  bo.ask("", "Your rival is ann")
+  ann.ask("", "* bo has joined")
+  (ann, bo, resume)
+}
+
+fn expect_prompt<E>(exchange: fn() fails E) {
+  start = Clock.monotonic()
+  exchange()
+  delay = Clock.monotonic() - start
+  if delay > 2s { panic("the others were kept waiting for {delay}") }
+}
+
+// Reading the blank lines makes the system enlarge the socket, so more of the flood gets through.
+fn flood_and_hang_up(blank_count: Size, plan_count: Size) {
+  var (ann, bo, resume) = seat_both()
+  bo.ask("{largest_plan()}{"\n".repeat(blank_count)}again\n", "this day isn't over yet")
+  _ = tasks.limit_waits(1s, () => Net.write(bo.socket, "plan\n".repeat(plan_count)))
+  _ = tasks.sleep(500ms)
+  Net.close(bo.socket)
+
+  expect_prompt(() => {
+    ann.ask("", "* bo is away, and has 10 minutes to come back")
+    ann.ask("plan\n", "You have no pairings.")
+    var newcomer = connect()
+    newcomer.ask("", "Welcome to Pairing Duel.")
+  })
+
+  bo = connect()
+  bo.ask("{resume}plan\n", "Welcome back, bo.")
+  for letter in letters.chars { bo.ask("", "Pairing {letter} is a draft") }
+}
+
+fn commit_and_hang_up() {
+  var (ann, bo, _) = seat_both()
+  bo.socket.add("{"add A 1 3 9\n".repeat(2000)}commit\n")
+  Net.close(bo.socket)
+  ann.ask("", "* bo has committed")
+  ann.ask("commit\n", "bo wins, with 2000 penalty points to 2300.")
 }
