@@ -285,17 +285,21 @@ type Request = plan | legs | help | commit | typo
 type Repeats = Int where 1 <= it <= 30
 type Requests = List<(Request, Repeats)> where it.size <= 3
 
-// Returns the replies to a planner who sends these pieces in turn. The plan has every leg in every
-// pairing, so that a few commands get over a megabyte of replies.
+// Puts all of day 1's legs in each of Ann's pairings, so that a few commands get over a megabyte of
+// replies.
+fn fill_plan() {
+  all_legs = screens.spaced(List.filled_by(23, at => 23 - at))
+  for letter in 0..26 {
+    _ = send("ann", "add {screens.letter_name(letter)} {all_legs}\n")
+  }
+}
+
+// Returns the replies to a planner who sends these pieces in turn.
 fn replies_to(pieces: [Text]) -> Text {
   var replies = ""
   with_server(() => {
     _ = join("ann")
-    all_legs = screens.spaced(List.filled_by(23, at => 23 - at))
-    for letter in 0..26 {
-      _ = send("ann", "add {screens.letter_name(letter)} {all_legs}\n")
-    }
-
+    fill_plan()
     for piece in pieces { replies.add(send("ann", piece)) }
   })
 
@@ -1111,5 +1115,53 @@ test "a planner comes back in time, though her rival has just flooded and hung u
     expect send("ann", "plan\n").starts_with("Pairing A is accepted.")
     wait(10s)
     expect join("cy") == "error: both seats are taken\n"
+  })
+}
+
+table Filler | line: Str {
+  plan       | "plan\n"
+  legs       | "legs\n"
+  help       | "help\n"
+  rules      | "rules\n"
+  move       | "move A 1 1\n"
+}
+
+type Kilobytes = Int where 0 <= it <= 800
+type Fillers = List<(Filler, Kilobytes)> where 1 <= it.size <= 3
+
+// The script adds legs 1 to 6 to pairing Z, so Z shows how far it got. Before each come commands
+// with that many kilobytes of replies.
+test "a script whose sender hangs up runs in order for 1 MiB of replies, and not much more" (
+  fillers: Fillers,
+  lingers: Bool,
+) with scenarios {
+  with_server(() => {
+    resume = resume_line(join("ann"))
+    fill_plan()
+
+    // Ann reads a first run, to find how much has been said before each leg is added.
+    _ = send("ann", "clear Z\n")
+    var script = "", said = 0, said_before = List<Int>()
+    for at in 0..6 {
+      (filler, kilobytes) = fillers[at % fillers.size]
+      reply_size = send("ann", filler.line).size
+      repeats = kilobytes * 1024 / reply_size
+      said += repeats * reply_size
+      said_before.push(said)
+      said += send("ann", "add Z {at + 1}\n").size
+      script.add("{filler.line.repeat(repeats)}add Z {at + 1}\n")
+    }
+
+    _ = send("ann", "clear Z\n")
+    _ = write_bytes("ann", script, 0s)
+    if lingers { wait(500ms) }
+    close("ann")
+    wait(2s)
+
+    pairing = send("laptop", "{resume}plan\n").cut_text("Pairing Z").1 else ""
+    added = pairing.lines().filter_map(line => line.first_bytes(4).trim().to_int())
+    expect added == List.filled_by(added.size, at => at + 1)
+    expect added.size >= said_before.count(size => size <= 1 << 20)
+    expect added.size <= said_before.count(size => size <= 5 << 19)
   })
 }

@@ -38,6 +38,9 @@ fn main() {
   with_server(shuttle, () => flood_and_hang_up(blank_count: 0, plan_count: 13_000))
   with_server(shuttle, () => flood_and_hang_up(blank_count: 20_000_000, plan_count: 200_000))
   with_server(["--day", "1"], () => commit_and_hang_up())
+  for line in flood_lines {
+    for hangs_up in [false, true] { with_server(shuttle, () => flood(line, hangs_up)) }
+  }
 }
 
 fn server_port() -> net.Port { settings.port("PORT") else panic("PORT isn't set") }
@@ -193,4 +196,26 @@ fn commit_and_hang_up() {
   Net.close(bo.socket)
   ann.ask("", "* bo has committed")
   ann.ask("commit\n", "bo wins, with 2000 penalty points to 2300.")
+}
+
+// Long replies, short ones that take a lot of work, and none.
+const flood_lines: [Str] = ["plan", "legs", "move A 1 1", "help", "commit", "day 7", "typo", ""]
+
+// Bo sends the line over and over, and reads nothing.
+fn flood(line: Str, hangs_up: Bool) {
+  var (ann, bo, _) = seat_both()
+
+  // Deadheads make for short replies, and the draft is the last pairing that a commit checks.
+  rides = List.filled_by(98, at => "d{at + 1}").join(" ")
+  bo.ask("{for_every_pairing("add", rides)}remove Z 1\n", "Pairing Z is a draft")
+
+  bo.socket.add("{line}\n".repeat(65_000 / (line.size + 1)))
+  if hangs_up { Net.close(bo.socket) }
+
+  expect_prompt(() => {
+    if hangs_up { ann.ask("", "* bo is away") }
+    ann.ask("plan\n", "You have no pairings.")
+    var newcomer = connect()
+    newcomer.ask("join cy\n", "error: both seats are taken")
+  })
 }
