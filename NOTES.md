@@ -25,6 +25,7 @@
 8. A leg is called out of reach exactly when no accepted pairing can hold it.
 9. Until the reveal, my day changes only to the one that I'm asking for.
 10. Changing the day costs neither of us our seat, our key or our last result.
+11. No client, connected or gone, holds up the server for more than two seconds.
 
 ## Other rules
 - A planner can start planning before a rival joins.

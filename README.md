@@ -41,6 +41,9 @@ Each planner connects, as with `nc 127.0.0.1 9000`, and types commands. This is 
 
 A line that starts with `error:` is a refusal, and one that starts with `*` is news.
 
+You can send a whole script at once. Even if you hang up without reading, whatever reached the server is
+carried out in order, until its unread replies pass 1 MiB. The rest of it may then be dropped.
+
 You can commit and go home. From your commit until the reveal, silence doesn't close your connection,
 and your seat, name, key and plan are kept however long you're away, unless you `quit` or the server is
 stopped. Whoever has the other seat, now or later, plays against that plan. Come back with `resume KEY`,

@@ -27,6 +27,8 @@ type Inbox {
   bytes: List<u8> = [],
   is_held: Bool = false,  // until the client has read its replies
   has_ended: Bool = false,
+  // How many more bytes of replies may be thrown away, once the client can't be reached.
+  discard_allowance: Size = max_unread_replies,
 }
 
 type Server {
@@ -133,15 +135,27 @@ fn Server.deliver(edit self) {
 
 fn Server.send(edit self, client: ClientId, text: Str) {
   line = "{text}\n"
-  if @connections.send(client, line) is not :full { return }
-
-  // Nothing is written between waits, so even a fast reader can get this far behind.
-  @set_held(client, true)
-  if @connections.send(client, line) is :full {
-    Log.line("dropped a client that wasn't reading its replies")
-    @connections.abort(client)
-    @hang_up(client)
+  match @connections.send(client, line) {
+    :queued => {}
+    :closed => @discard(client, line)
+    :full => {
+      // Nothing is written between waits, so even a fast reader can get this far behind.
+      @set_held(client, true)
+      if @connections.send(client, line) is :full {
+        Log.line("dropped a client that wasn't reading its replies")
+        @connections.abort(client)
+        @hang_up(client)
+      }
+    }
   }
+}
+
+// A script is carried out even if its sender has hung up. But such a client is never held, since no
+// replies wait for it, so this is all that limits the work that it can leave behind.
+fn Server.discard(edit self, client: ClientId, line: Str) {
+  edit inbox = @inboxes.get(client) else return
+  if line.size > inbox.discard_allowance { return @hang_up(client) }
+  inbox.discard_allowance -= line.size
 }
 
 // A held client's commands wait, and it has extra room for the replies and news that are still due.
