@@ -1090,7 +1090,7 @@ test "a newcomer plays the day that was asked for, unless the asker's seat is fr
   })
 }
 
-// Hanging up without reading
+// Floods of commands
 
 test "a planner comes back in time, though her rival has just flooded and hung up" with scenarios {
   settings = ["--listen", "127.0.0.1:8090", "--schedule", "shuttle.txt"]
@@ -1163,5 +1163,30 @@ test "a script whose sender hangs up runs in order for 1 MiB of replies, and not
     expect added == List.filled_by(added.size, at => at + 1)
     expect added.size >= said_before.count(size => size <= 1 << 20)
     expect added.size <= said_before.count(size => size <= 5 << 19)
+  })
+}
+
+test "scripts that share a busy server are each carried out in full" with scenarios {
+  hangs_up = each(false, true)
+  with_server(() => {
+    seat_both()
+    connect("visitor")
+    help = send("visitor", "help\n")
+    names = List.filled_by(8, i => "visitor{i}")
+    for name in names { connect(name) }
+
+    _ = tasks.all(
+      () => {
+        replies = tasks.map(names, name => send_last(name, "{"help\n".repeat(1000)}quit\n"))
+        expect replies.all(reply => reply == "{help.repeat(1000)}Goodbye.\n")
+      },
+      () => {
+        _ = write_bytes("bo", "{"add A 1 3 9\n".repeat(2000)}commit\n", 0s)
+        if hangs_up { close("bo") }
+      },
+    )
+
+    expect receive("ann").starts_with("* bo has committed\n")
+    expect send("ann", "commit\n").contains("bo wins, with 2000 penalty points to 2300.")
   })
 }

@@ -41,6 +41,8 @@ fn main() {
   for line in flood_lines {
     for hangs_up in [false, true] { with_server(shuttle, () => flood(line, hangs_up)) }
   }
+
+  for hangs_up in [false, true] { with_server(shuttle, () => flood_in_relay(hangs_up)) }
 }
 
 fn server_port() -> net.Port { settings.port("PORT") else panic("PORT isn't set") }
@@ -201,14 +203,16 @@ fn commit_and_hang_up() {
 // Long replies, short ones that take a lot of work, and none.
 const flood_lines: [Str] = ["plan", "legs", "move A 1 1", "help", "commit", "day 7", "typo", ""]
 
+// Deadheads make for short replies, and the draft is the last pairing that a commit checks.
+fn Client.build_slowest_plan(edit self) {
+  rides = List.filled_by(98, at => "d{at + 1}").join(" ")
+  @ask("{for_every_pairing("add", rides)}remove Z 1\n", "Pairing Z is a draft")
+}
+
 // Bo sends the line over and over, and reads nothing.
 fn flood(line: Str, hangs_up: Bool) {
   var (ann, bo, _) = seat_both()
-
-  // Deadheads make for short replies, and the draft is the last pairing that a commit checks.
-  rides = List.filled_by(98, at => "d{at + 1}").join(" ")
-  bo.ask("{for_every_pairing("add", rides)}remove Z 1\n", "Pairing Z is a draft")
-
+  bo.build_slowest_plan()
   bo.socket.add("{line}\n".repeat(65_000 / (line.size + 1)))
   if hangs_up { Net.close(bo.socket) }
 
@@ -217,5 +221,24 @@ fn flood(line: Str, hangs_up: Bool) {
     ann.ask("plan\n", "You have no pairings.")
     var newcomer = connect()
     newcomer.ask("join cy\n", "error: both seats are taken")
+  })
+}
+
+// Bo floods on 30 connections at once, each of which takes over his seat.
+fn flood_in_relay(hangs_up: Bool) {
+  var (ann, bo, resume) = seat_both()
+  bo.build_slowest_plan()
+  var flooders = List<Client>()
+  for _ in 0..30 { flooders.push(connect()) }
+  for edit flooder in flooders { flooder.ask("", "Welcome to Pairing Duel.") }
+
+  script = "{resume}{"commit\n".repeat(9000)}{"plan\n".repeat(20)}"
+  for flooder in flooders { flooder.socket.add(script) }
+  if hangs_up { flooders.clear() }
+
+  expect_prompt(() => {
+    var newcomer = connect()
+    newcomer.ask("join cy\n", "error: both seats are taken")
+    ann.ask("plan\n", "You have no pairings.")
   })
 }
