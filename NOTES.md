@@ -62,6 +62,7 @@
   an HTTP request. So is one that takes nothing for 30 seconds while replies wait.
 - Commands can be sent without waiting for their replies. Once a client is 1 MiB behind in reading,
   its commands wait until it has caught up. If news puts it 2 MiB behind, it's closed.
+- When many clients send long scripts at once, they take turns, so others' commands can fall in between.
 - At most 32 clients can be connected without a seat. One more closes the oldest.
 - A client whose connection is being closed can still read its last replies, unless 64 later ones are
   being closed too. So a crowd can't use up the connections.

@@ -1166,27 +1166,26 @@ test "a script whose sender hangs up runs in order for 1 MiB of replies, and not
   })
 }
 
+// Each script gets nearly 1 MiB of replies, so they have to take turns.
 test "scripts that share a busy server are each carried out in full" with scenarios {
   hangs_up = each(false, true)
   with_server(() => {
-    seat_both()
-    connect("visitor")
-    help = send("visitor", "help\n")
-    names = List.filled_by(8, i => "visitor{i}")
-    for name in names { connect(name) }
+    resume = resume_line(join("ann"))
+    _ = join("bo")
+    help = send("bo", "help\n")
+    names: List<Text> = ["ann", "bo", "cy", "di", "ed"]
+    for name in names[2..] { connect(name) }
 
-    _ = tasks.all(
-      () => {
-        replies = tasks.map(names, name => send_last(name, "{"help\n".repeat(1000)}quit\n"))
-        expect replies.all(reply => reply == "{help.repeat(1000)}Goodbye.\n")
-      },
-      () => {
-        _ = write_bytes("bo", "{"add A 1 3 9\n".repeat(2000)}commit\n", 0s)
-        if hangs_up { close("bo") }
-      },
-    )
+    script = "{"help\n".repeat(1400)}add A 1 3 9\ncommit\n"
+    _ = tasks.map(names, name => if hangs_up {
+      _ = write_bytes(name, script, 0s)
+      close(name)
+    } else {
+      expect send(name, script).count(help) == 1400
+    })
 
-    expect receive("ann").starts_with("* bo has committed\n")
-    expect send("ann", "commit\n").contains("bo wins, with 2000 penalty points to 2300.")
+    wait(1s)
+    expect send("laptop", "{resume}result\n")
+      .ends_with("It's a draw, with 2000 penalty points each.\n")
   })
 }

@@ -10,6 +10,12 @@ import ./room { Event, Room }
 
 const max_line_size = 1024
 const max_unread_replies = 1 << 20  // in bytes
+
+// Work is measured in bytes of replies, since no slow command has a very short one. A round is all
+// that's done between two waits. Once its share is spent, each client still gets a short turn.
+const round_work = max_unread_replies  // so that a quiet server doesn't split up a script
+const min_turn_work = 16 << 10
+
 const max_closing = 64
 const goodbye_timeout = 2s
 
@@ -25,11 +31,14 @@ const limits = conns.Limits {
 type Inbox {
   reader: LineReader = LineReader.new_fail_fast(max_line_size),
   bytes: List<u8> = [],
-  is_held: Bool = false,  // until the client has read its replies
+  is_held: Bool = false,      // until the client has read its replies
+  is_deferred: Bool = false,  // until the next round
   has_ended: Bool = false,
   // How many more bytes of replies may be thrown away, once the client can't be reached.
   discard_allowance: Size = max_unread_replies,
 }
+
+fn Inbox.is_paused(self) -> Bool { @is_held or @is_deferred }
 
 type Server {
   room: Room,
@@ -41,6 +50,7 @@ type Server {
   closing: List<ClientId> = [],
   undelivered: Deque<Output> = Deque(),
   accepted_count: Int = 0,
+  work_left: Size = 0,
 }
   claim @room.is_idle()
 
@@ -51,6 +61,7 @@ pub fn serve(listener: net.ConnId, take room: Room) {
   var server = Server { room }
   while not tasks.is_canceled() {
     server.wait(listener)
+    server.start_round()
     while server.connections.next() is some(event) { server.handle(take event) }
   }
 
@@ -62,10 +73,21 @@ pub fn serve(listener: net.ConnId, take room: Room) {
 fn Server.wait(edit self, listener: net.ConnId) {
   if @room.waiting_client() is some(client) and @inboxes.get(client) is some(inbox) {
     @connections.pause(client, true)
-    @connections.pause(client, inbox.is_held)
+    @connections.pause(client, inbox.is_paused())
   }
 
-  tasks.limit_waits(limits.idle_timeout / 4, () => @connections.wait_and_accept([listener]))
+  timeout = if @inboxes.any((_, inbox) => inbox.is_deferred) { 0s } else { limits.idle_timeout / 4 }
+  tasks.limit_waits(timeout, () => @connections.wait_and_accept([listener]))
+}
+
+fn Server.start_round(edit self) {
+  @work_left = round_work
+  for client in @inboxes.keys() {
+    if @inboxes.get(client)?.is_deferred != true { continue }
+    @set_deferred(client, false)
+    @answer(client)
+    @deliver()
+  }
 }
 
 fn Server.handle(edit self, take event: conns.Event<ClientId>) {
@@ -83,7 +105,14 @@ fn Server.handle(edit self, take event: conns.Event<ClientId>) {
       @set_held(client, false)
       @answer(client)
     }
-    :closed(client, _) => @hang_up(client)
+    :closed(client, _) => {
+      // A client that's only waiting for its turn still has its commands carried out.
+      if edit @inboxes.get(client) is some(inbox) and inbox.is_deferred and not inbox.is_held {
+        inbox.has_ended = true
+      } else {
+        @hang_up(client)
+      }
+    }
   }
 
   @deliver()
@@ -98,8 +127,11 @@ fn Server.accept(edit self, take socket: net.Conn) {
 }
 
 fn Server.answer(edit self, client: ClientId) {
+  @work_left = max(@work_left, min_turn_work)
+
   // Any line can end the connection, and then the lines after it are dropped.
-  while edit @inboxes.get(client) is some(inbox) and not inbox.is_held {
+  while edit @inboxes.get(client) is some(inbox) and not inbox.is_paused() {
+    if @work_left == 0 { return @set_deferred(client, true) }
     has_line = inbox.reader.next_from_buffer(edit inbox.bytes, ended: false) catch _ {
       @send(client, "error: that line is too long")
       return @hang_up(client)
@@ -135,6 +167,7 @@ fn Server.deliver(edit self) {
 
 fn Server.send(edit self, client: ClientId, text: Str) {
   line = "{text}\n"
+  @work_left = max(@work_left - line.size, 0)
   match @connections.send(client, line) {
     :queued => {}
     :closed => @discard(client, line)
@@ -160,9 +193,16 @@ fn Server.discard(edit self, client: ClientId, line: Str) {
 
 // A held client's commands wait, and it has extra room for the replies and news that are still due.
 fn Server.set_held(edit self, client: ClientId, is_held: Bool) {
-  if edit @inboxes.get(client) is some(inbox) { inbox.is_held = is_held }
-  @connections.pause(client, is_held)
+  edit inbox = @inboxes.get(client) else return
+  inbox.is_held = is_held
+  @connections.pause(client, inbox.is_paused())
   @connections.set_max_unsent(client, max_unread_replies * if is_held { 2 } else { 1 })
+}
+
+fn Server.set_deferred(edit self, client: ClientId, is_deferred: Bool) {
+  edit inbox = @inboxes.get(client) else return
+  inbox.is_deferred = is_deferred
+  @connections.pause(client, inbox.is_paused())
 }
 
 fn Server.hang_up(edit self, client: ClientId) {
