@@ -43,6 +43,7 @@ fn main() {
   }
 
   for hangs_up in [false, true] { with_server(shuttle, () => flood_in_relay(hangs_up)) }
+  with_server(["--day", "1"], () => flood_with_requests())
 }
 
 fn server_port() -> net.Port { settings.port("PORT") else panic("PORT isn't set") }
@@ -241,4 +242,28 @@ fn flood_in_relay(hangs_up: Bool) {
     newcomer.ask("join cy\n", "error: both seats are taken")
     ann.ask("plan\n", "You have no pairings.")
   })
+}
+
+fn flood_with_requests() {
+  var (ann, bo, _) = seat_both()
+  ann.ask("add A 1 3 9\n", "3 legs flown")
+
+  _ = tasks.all(
+    () => loop {
+      // She reads about 1 MB a second.
+      ann.ask("", "* bo wants to play day")
+      if ann.lines.line().ends_with("day 9") { break }
+      if ann.lines.number % 400 == 0 { _ = tasks.sleep(10ms) }
+    },
+    () => bo.socket.add("{"day 7\nday 8\n".repeat(100_000)}day 9\n"),
+    () => {
+      var lines = LineReader.new_fail_fast(2048)
+      while bo.socket.next_line(edit lines) and not lines.line().starts_with("Day 9") {}
+    },
+  )
+
+  ann.ask("plan\n", "")
+  if ann.lines.line() != "Pairing A is accepted." { panic("day 9 wasn't the last news") }
+  ann.ask("day 9\n", "Day 9 has 22 legs.")
+  bo.ask("", "Day 9 has 22 legs.")
 }
