@@ -1189,3 +1189,82 @@ test "scripts that share a busy server are each carried out in full" with scenar
       .ends_with("It's a draw, with 2000 penalty points each.\n")
   })
 }
+
+// Floods of requests
+
+table Ask | line: Str  | words: Str {
+  seventh | "day 7"    | "day 7"
+  last    | "day 9999" | "day 9999"
+  current | "day 1"    | "day 1"  // Before the reveal, this withdraws a request.
+  again   | "again"    | "again"  // Before the reveal, this is refused.
+}
+
+type Rounds = Int where 1 <= it <= 3000
+type Bursts = List<(Ask, Ask, Rounds)> where it.size <= 3
+
+// In each burst, Bo makes two requests in turn, and Ann looks a second later.
+test "however fast requests come, a slow reader keeps up, and hears the one that stands" (
+  is_revealed: Bool,
+  bursts: Bursts,
+) with scenarios {
+  with_server(() => {
+    seat_both()
+    if is_revealed { reveal_plans("ann", "bo") }
+    since = checkpoint()
+    var heard = ""
+    for (one, other, rounds) in bursts {
+      _ = send("bo", "{one.line}\n{other.line}\n".repeat(rounds))
+      wait(1s)
+      heard.add(receive("ann"))
+      if is_revealed or other is :seventh | :last {
+        expect heard.ends_with("* bo wants to play {other.words}\n")
+      }
+
+      // Her connection holds 64 KB, and she reads half a kilobyte a second.
+      expect heard.size <= 64_000 + (checkpoint().at - since.at) / 2
+    }
+
+    expect send("ann", "plan\n") == "You have no pairings.\n"
+  })
+}
+
+test "requests at an ordinary pace are all told, however long they go on" with scenarios {
+  with_server(() => {
+    seat_both()
+    for day in 2..1200 {
+      _ = send("bo", "day {day}\nday 9999\n")
+      expect receive("ann") == "* bo wants to play day {day}\n* bo wants to play day 9999\n"
+    }
+  })
+}
+
+test "the last of a flood of requests is told before the news that follows it" with scenarios {
+  with_server(() => {
+    seat_both()
+    _ = send("bo", "{"day 7\nday 8\n".repeat(1000)}day 9\ncommit\n")
+    wait(1s)
+    expect receive("ann").ends_with("* bo wants to play day 9\n* bo has committed\n")
+  })
+}
+
+test "a planner who is far behind outlasts a flood of requests, but only if she reads"
+    with scenarios {
+  does_read = each(true, false)
+  with_server(() => {
+    seat_both()
+    _ = write_bytes("ann", "help\n".repeat(2000), 0s)
+    var told = ""
+    for _ in 0..5 {
+      told.add(send("bo", "day 7\nday 8\n".repeat(5000)))
+      wait(5s)
+    }
+
+    if does_read { expect receive("ann").count("give up your seat") == 2000 }
+    for _ in 0..10 {
+      told.add(send("bo", "day 7\nday 8\n"))
+      wait(1s)
+    }
+
+    expect told.contains("* ann is away") == not does_read
+  })
+}
