@@ -26,12 +26,16 @@
 9. Until the reveal, my day changes only to the one that I'm asking for.
 10. Changing the day costs neither of us our seat, our key or our last result.
 11. No client, connected or gone, holds up the server for more than two seconds.
+12. While I keep reading, my rival's requests never cut me off.
 
 ## Other rules
 - A planner can start planning before a rival joins.
 - A planner is told when the rival joins, commits, is away, is back, leaves or asks for a day.
   Asking for the same day twice running is news only once, whether by `day` or by `again`. A planner who
   was away isn't told of a request on coming back.
+- A planner is told of 1,000 requests at any pace, and of ten a second beyond that. Of those that come
+  faster, only the latest is told, within a tenth of a second and before any other text. So a flood of
+  requests doesn't by itself leave replies waiting for a planner who isn't reading.
 - An edit that breaks a pairing is kept, as a draft.
 - Adding a leg that's already in the pairing keeps its place, and makes it flown or `d`, as typed.
 - An edit that names several legs is refused as a whole if any of them is wrong. Naming one twice isn't

@@ -64,6 +64,9 @@ You have one request at most, and a new one replaces it. Asking for the day that
 request, or after the reveal asks to replay it. If your rival gives up the seat, your request is granted
 after a reveal, and dropped before one.
 
+You're told of your rival's requests. If they come in a flood, some that have been replaced are left out, but
+never the one that stands.
+
 A committed plan is never discarded for another day. From your commit until the reveal, you can't ask for
 one, and your rival can't start one that you asked for earlier.
 

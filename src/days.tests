@@ -84,7 +84,7 @@ fn act(edit duel_room: Room, person: Person, action: Action) -> List<(Int, Text)
   event = Event.of_line(line) else panic("the line is blank")
   var sent = List<(Int, Text)>()
   for output in duel_room.handle(ClientId(person), event, Clock.monotonic(), () => "key") {
-    :say(receiver, text) = output else continue
+    (:say(receiver, text) | :request(receiver, text)) = output else continue
     sentence = text.cut('.').0
     if sentence.starts_with("error: ") {
       sent.push((Int(receiver), "error"))

@@ -11,7 +11,10 @@ pub const max_visitors = 32
 pub type ClientId = distinct Int
 
 // Something for the server to do. A text has no final newline.
-pub type Output = say(ClientId, Text) | hang_up(ClientId)
+pub type Output =
+  | say(ClientId, Text)
+  | request(ClientId, Text)  // news of the rival's request, which a later one may replace
+  | hang_up(ClientId)
 
 type Presence = connected(ClientId) | away(since: MonotonicTime)
 
@@ -288,7 +291,10 @@ pub fn Lobby.request_day(edit self, seat: Seat, day: DayNumber, wording: Wording
   title: Text = if wording is :again { "The next day" } else { "Day {day}" }
   words: Text = if wording is :again { "again" } else { "day {day}" }
   @tell(seat, "{title} starts when {@name(seat.rival())} types {words}.")
-  if not had_asked { @tell(seat.rival(), "* {@name(seat)} wants to play {words}") }
+  if not had_asked and @client_at(seat.rival()) is some(rival) {
+    @outputs.push(:request(rival, "* {@name(seat)} wants to play {words}"))
+  }
+
   false
 }
 

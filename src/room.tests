@@ -26,7 +26,7 @@ fn Room.serve(edit self, client: ClientId, event: Event) -> List<(ClientId, Text
   var sent = List<(ClientId, Text)>()
   for output in @handle(client, event, Clock.monotonic(), () => "key{Int(client)}") {
     match output {
-      :say(receiver, text) => sent.push((receiver, text))
+      :say(receiver, text) | :request(receiver, text) => sent.push((receiver, text))
       :hang_up(receiver) => sent.append(@serve(receiver, :disconnect))
     }
   }

@@ -3,6 +3,7 @@
 import codec
 import conns { Conns }
 import net
+import rate_limit { Bucket, BucketLimit }
 import streams { LineReader }
 import tasks
 import ./lobby { ClientId, Output, max_visitors }
@@ -16,6 +17,10 @@ const max_unread_replies = 1 << 20  // in bytes
 const round_work = max_unread_replies  // so that a quiet server doesn't split up a script
 const min_turn_work = 16 << 10
 
+// A rival can make requests faster than anyone reads. Slowing their news only once a client is
+// behind would be too late, since a slow reader with a full socket looks like one who has stopped.
+const request_pace = BucketLimit { n: 1, per: 100ms, burst: 1000 }
+
 const max_closing = 64
 const goodbye_timeout = 2s
 
@@ -27,7 +32,7 @@ const limits = conns.Limits {
   write_timeout: 30s,
 }
 
-// What a client has sent that hasn't been answered yet.
+// What a client has sent that hasn't been answered yet, and what it's still to be told.
 type Inbox {
   reader: LineReader = LineReader.new_fail_fast(max_line_size),
   bytes: List<u8> = [],
@@ -36,6 +41,8 @@ type Inbox {
   has_ended: Bool = false,
   // How many more bytes of replies may be thrown away, once the client can't be reached.
   discard_allowance: Size = max_unread_replies,
+  request_allowance: Bucket,
+  untold_request: Text? = none,
 }
 
 fn Inbox.is_paused(self) -> Bool { @is_held or @is_deferred }
@@ -76,16 +83,26 @@ fn Server.wait(edit self, listener: net.ConnId) {
     @connections.pause(client, inbox.is_paused())
   }
 
-  timeout = if @inboxes.any((_, inbox) => inbox.is_deferred) { 0s } else { limits.idle_timeout / 4 }
+  timeout = if @inboxes.any((_, inbox) => inbox.is_deferred) {
+    0s
+  } else if @inboxes.any((_, inbox) => inbox.untold_request is not none) {
+    request_pace.per
+  } else {
+    limits.idle_timeout / 4
+  }
+
   tasks.limit_waits(timeout, () => @connections.wait_and_accept([listener]))
 }
 
 fn Server.start_round(edit self) {
   @work_left = round_work
   for client in @inboxes.keys() {
-    if @inboxes.get(client)?.is_deferred != true { continue }
-    @set_deferred(client, false)
-    @answer(client)
+    @tell_request_if_due(client)
+    if @inboxes.get(client)?.is_deferred == true {
+      @set_deferred(client, false)
+      @answer(client)
+    }
+
     @deliver()
   }
 }
@@ -122,7 +139,7 @@ fn Server.accept(edit self, take socket: net.Conn) {
   @accepted_count +%= 1  // An id only has to differ from those in use, which `add` checks.
   client = ClientId(@accepted_count)
   if not @connections.add(client, take socket) { return }
-  @inboxes[client] = Inbox {}
+  @inboxes[client] = Inbox { request_allowance: Bucket.full(request_pace, Clock.monotonic()) }
   @tell_room(client, :connect)
 }
 
@@ -138,8 +155,9 @@ fn Server.answer(edit self, client: ClientId) {
     }
 
     if not has_line {
-      if inbox.has_ended { @hang_up(client) }
-      return
+      if not inbox.has_ended { return }
+      @tell_request(client)
+      return @hang_up(client)
     }
 
     line = inbox.reader.line().utf8_lossy()
@@ -160,12 +178,35 @@ fn Server.deliver(edit self) {
   while @undelivered.pop_front() is some(output) {
     match output {
       :say(client, text) => @send(client, text)
+      :request(client, text) => {
+        if edit @inboxes.get(client) is some(inbox) { inbox.untold_request = text }
+        @tell_request_if_due(client)
+      }
       :hang_up(client) => @hang_up(client)
     }
   }
 }
 
+fn Server.tell_request_if_due(edit self, client: ClientId) {
+  if edit @inboxes.get(client) is some(inbox)
+      and inbox.untold_request is not none
+      and inbox.request_allowance.try_take(request_pace, Clock.monotonic()) is :allowed {
+    @tell_request(client)
+  }
+}
+
+fn Server.tell_request(edit self, client: ClientId) {
+  edit inbox = @inboxes.get(client) else return
+  if inbox.untold_request.take() is some(text) { @write(client, text) }
+}
+
+// A request is told before whatever came after it, even if that's sooner than it's due.
 fn Server.send(edit self, client: ClientId, text: Str) {
+  @tell_request(client)
+  @write(client, text)
+}
+
+fn Server.write(edit self, client: ClientId, text: Str) {
   line = "{text}\n"
   @work_left = max(@work_left - line.size, 0)
   match @connections.send(client, line) {
