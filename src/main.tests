@@ -1075,6 +1075,42 @@ test "a request outlasts a connection, and a planner who is away isn't overruled
   })
 }
 
+test "a planner who comes back is told of the rival's request, if it still stands" with scenarios {
+  with_server(() => {
+    _ = join("ann")
+    resume = resume_line(join("bo"))
+    close("bo")
+    _ = send("ann", "day 7\n")
+    welcome = "Welcome back, bo.\nDay 1 has 23 legs. Your rival is ann. Type legs to start.\n"
+    connect("bo")
+    expect send("bo", resume) == "{welcome}* ann wants to play day 7\n"
+    _ = send("ann", "day 7\n")
+    expect receive("bo") == ""
+
+    _ = send("ann", "day 1\n")
+    close("bo")
+    connect("bo")
+    expect send("bo", resume) == welcome
+  })
+}
+
+test "a planner who comes back is told the day's number, if the rival asked by again"
+    with scenarios {
+  with_server(() => {
+    _ = join("ann")
+    resume = resume_line(join("bo"))
+    reveal_plans("ann", "bo")
+    close("bo")
+    _ = send("ann", "again\n")
+    connect("bo")
+    expect send("bo", resume)
+      == "Welcome back, bo.\nDay 1 is over. Type result or again.\n* ann wants to play day 2\n"
+    for reply in [send("bo", "again\n"), receive("ann")] {
+      expect reply.contains("Day 2 has 24 legs.")
+    }
+  })
+}
+
 test "a newcomer plays the day that was asked for, unless the asker's seat is freed too"
     with scenarios {
   (asker, rival) = each(("ann", "bo"), ("bo", "ann"))
