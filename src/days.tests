@@ -5,7 +5,7 @@ import ./schedule_file
 
 type Person = Int where 0 <= it <= 1
 type Number = Int where 0 <= it <= 4
-type Action = day(Number) | again | commit | quit | join
+type Action = day(Number) | again | commit | quit | join | drop | resume
 
 type Planner { has_committed: Bool = false, request: Int? = none }
 
@@ -13,6 +13,7 @@ type Model {
   day: Int = 1,
   is_revealed: Bool = false,
   planners: [Planner?; 2] = [Planner {}, Planner {}],
+  is_away: [Bool; 2] = [false, false],
   sent: List<(Int, Text)> = [],  // each text about days, up to its first period, and who gets it
 }
 
@@ -51,6 +52,14 @@ fn Model.ask(edit self, person: Person, day: Int, title: Str, words: Str) {
 fn Model.act(edit self, person: Person, action: Action) {
   is_seated = @planners[person] is not none
   match action {
+    :drop => @is_away[person] = is_seated
+    :resume if @is_away[person] => {
+      @is_away[person] = false
+      @sent.push((person, if @is_revealed { "Day {@day} is over" } else { "Day {@day} has 1 leg" }))
+      if @planners[1 - person]?.request is some(day) {
+        @sent.push((person, "* p{1 - person} wants to play day {day}"))
+      }
+    }
     :day(day) if is_seated and 1 <= day <= 3 => @ask(person, day, "Day {day}", "day {day}")
     :again if is_seated and @is_revealed => @ask(person, @day % 3 + 1, "The next day", "again")
     :commit if edit @planners[person] is some(me) and not me.has_committed => {
@@ -79,11 +88,13 @@ fn act(edit duel_room: Room, person: Person, action: Action) -> List<(Int, Text)
     :commit => "commit"
     :quit => "quit"
     :join => "join p{person}"
+    :drop => ""
+    :resume => "resume key{person}"
   }
 
-  event = Event.of_line(line) else panic("the line is blank")
+  event = Event.of_line(line) else :disconnect
   var sent = List<(Int, Text)>()
-  for output in duel_room.handle(ClientId(person), event, Clock.monotonic(), () => "key") {
+  for output in duel_room.handle(ClientId(person), event, Clock.monotonic(), () => "key{person}") {
     (:say(receiver, text) | :request(receiver, text)) = output else continue
     sentence = text.cut('.').0
     if sentence.starts_with("error: ") {
@@ -102,8 +113,10 @@ test "requests and changes of day agree with the model" (steps: List<(Person, Ac
   for person in 0..2 { _ = act(edit duel_room, person, :join) }
 
   for (person, action) in steps {
+    // All that a planner who's away can do is come back, and nothing reaches them until then.
+    if model.is_away[person] and action is not :resume { continue }
     model.act(person, action)
-    expected = replace(edit model.sent, [])
+    expected = replace(edit model.sent, []).filter(each => not model.is_away[each.0])
     sent = act(edit duel_room, person, action)
     expect sent.sorted_by(each => each.0) == expected.sorted_by(each => each.0)
   }

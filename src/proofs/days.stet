@@ -156,6 +156,27 @@ pub fn a_day_is_asked_for(
   _ = room.handle(client, :command(:day(digits)), now, () => key)
 }
 
+// A planner may have missed a request, so the reply to their `resume` ends with any that stands.
+pub fn a_planner_who_resumes_hears_the_request(
+  edit room: Room,
+  seat: Seat,
+  client: ClientId,
+  given: Text,
+  now: MonotonicTime,
+  key: Str,
+) -> List<Output> {
+  proved require room.is_idle(), room.lobby.seat_of(client) is none
+  claim if room.lobby.seats(client, seat)
+      and room.lobby.request_at(seat.rival()) is some(day)
+      and room.lobby.name_at(seat.rival()) is some(name) {
+    result.last() is some(:say(receiver, text))
+      and receiver == client
+      and text == "* {name} wants to play day {day}"
+  }
+
+  room.handle(client, :command(:resume(given)), now, () => key)
+}
+
 // Rule 2. A plan is accepted and scored by its own day's rules, and those are what anyone is shown.
 pub fn the_rules_shown_are_those_of_both_plans(
   edit room: Room,
