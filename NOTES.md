@@ -31,8 +31,7 @@
 ## Other rules
 - A planner can start planning before a rival joins.
 - A planner is told when the rival joins, commits, is away, is back, leaves or asks for a day.
-  Asking for the same day twice running is news only once, whether by `day` or by `again`. A planner who
-  was away isn't told of a request on coming back.
+  Asking for the same day twice running is news only once, whether by `day` or by `again`.
 - A planner is told of 1,000 requests at any pace, and of ten a second beyond that. Of those that come
   faster, only the latest is told, within a tenth of a second and before any other text. So a flood of
   requests doesn't by itself leave replies waiting for a planner who isn't reading.

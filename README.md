@@ -65,7 +65,8 @@ request, or after the reveal asks to replay it. If your rival gives up the seat,
 after a reveal, and dropped before one.
 
 You're told of your rival's requests. If they come in a flood, some that have been replaced are left out, but
-never the one that stands.
+never the one that stands. Whenever you `resume` while one stands, the reply ends with a line such as
+`* ann wants to play day 7`, which gives the day's number even if she typed `again`.
 
 A committed plan is never discarded for another day. From your commit until the reveal, you can't ask for
 one, and your rival can't start one that you asked for earlier.

@@ -298,6 +298,12 @@ pub fn Lobby.request_day(edit self, seat: Seat, day: DayNumber, wording: Wording
   false
 }
 
+// This is for a planner who comes back, and may have missed the news.
+pub fn Lobby.tell_rival_request(edit self, seat: Seat) {
+  day = @request_at(seat.rival()) else return
+  @tell(seat, "* {@name(seat.rival())} wants to play day {day}")
+}
+
 // Answers a `day` that comes before the reveal. Returns true if the day is to start.
 pub fn Lobby.ask_early(
   edit self,

@@ -98,6 +98,7 @@ fn Room.obey(
     (:join(name), none) => @join(client, name, now, new_key())
     (:resume(key), none) => if @lobby.resume(client, key) is some(seat) {
       @lobby.tell(seat, @situation(seat))
+      @lobby.tell_rival_request(seat)
     }
     (:join(_) | :resume(_), some(_)) => @lobby.say(client, "error: you already have a seat")
     (:play(move), some(seat)) => @play(seat, move)
