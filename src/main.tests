@@ -1,4 +1,5 @@
 // These tests run the real main on a simulated network and clock.
+import net
 import tasks
 import server/scenarios {
   checkpoint, close, remove_file, run_command, send_sigterm, wait, write_bytes,
@@ -1302,5 +1303,30 @@ test "a planner who is far behind outlasts a flood of requests, but only if she 
     }
 
     expect told.contains("* ann is away") == not does_read
+  })
+}
+
+// Finishing sending
+
+// Sends text on a new connection, finishes sending, and returns all that arrives until it's closed.
+fn pipe_in(text: Str) -> Text {
+  socket = net.connect("127.0.0.1", scenarios.port) catch e { panic("{e}") }
+  socket.add(text) catch e { panic("{e}") }
+  Net.shutdown(socket)
+  var received = List<u8>()
+  while tasks.limit_waits(5s, () => Net.read(socket, edit received, 1 << 16)) is :ok(_) {}
+  received.utf8_lossy()
+}
+
+const no_newline = "error: your last line had no newline, so it was ignored\n"
+
+test "a last line with no newline is ignored, and its sender is told" with scenarios {
+  (last_line, ending) = each(("commit", no_newline), ("  ", ""))
+  with_server(() => {
+    _ = join("ann")
+    replies = pipe_in("join bo\nadd A 1 3 9\n{last_line}")
+    expect replies.contains("Pairing A is accepted.\n   1  ORD 05:15 - BNA 06:45\n")
+    expect replies.ends_with("3 legs flown\n{ending}")
+    expect receive("ann") == "* bo has joined\n* bo is away, and has 10 minutes to come back\n"
   })
 }
