@@ -1308,10 +1308,11 @@ test "a planner who is far behind outlasts a flood of requests, but only if she 
 
 // Finishing sending
 
-// Sends text on a new connection, finishes sending, and returns all that arrives until it's closed.
-fn pipe_in(text: Str) -> Text {
+// Sends bytes on a new connection, finishes sending, and returns all that arrives until it's
+// closed.
+fn pipe_in(bytes: [u8]) -> Text {
   socket = net.connect("127.0.0.1", scenarios.port) catch e { panic("{e}") }
-  socket.add(text) catch e { panic("{e}") }
+  socket.add(bytes) catch e { panic("{e}") }
   Net.shutdown(socket)
   var received = List<u8>()
   while tasks.limit_waits(5s, () => Net.read(socket, edit received, 1 << 16)) is :ok(_) {}
@@ -1328,5 +1329,32 @@ test "a last line with no newline is ignored, and its sender is told" with scena
     expect replies.contains("Pairing A is accepted.\n   1  ORD 05:15 - BNA 06:45\n")
     expect replies.ends_with("3 legs flown\n{ending}")
     expect receive("ann") == "* bo has joined\n* bo is away, and has 10 minutes to come back\n"
+  })
+}
+
+table ScriptLine | text: Str {
+  help           | "help\n"
+  indented       | " \t commit \r\n"
+  blank          | " \t\r\n"
+  accented       | "é\n"
+  longest        | "{"x".repeat(1023)}\n"
+}
+
+type ScriptLines = List<ScriptLine> where it.size <= 4
+type CutSize = Int where 0 <= it <= 12
+
+test "wherever a script is cut short, its whole lines are answered, and the rest is reported" (
+  lines: ScriptLines,
+  cut_size: CutSize,
+  is_far_behind: Bool,
+) with scenarios {
+  with_server(() => {
+    opening = "help\n".repeat(if is_far_behind { 2000 } else { 5 })
+    script = "{opening}{lines.map(line => line.text).join("")}".into_bytes()
+    sent = script[..script.size - cut_size]
+    (whole_lines, rest) = sent.cut_last('\n')
+    is_blank = (rest else panic("no newline")).all(byte => " \t\r".has(byte))
+    expect pipe_in(sent)
+      == "{pipe_in(concat([whole_lines, "\n"]))}{if is_blank { "" } else { no_newline }}"
   })
 }
