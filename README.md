@@ -42,7 +42,9 @@ Each planner connects, as with `nc 127.0.0.1 9000`, and types commands. This is 
 A line that starts with `error:` is a refusal, and one that starts with `*` is news.
 
 You can send a whole script at once. Even if you hang up without reading, whatever reached the server is
-carried out in order, until its unread replies pass 1 MiB. The rest of it may then be dropped.
+carried out in order, until its unread replies pass 1 MiB. The rest of it may then be dropped. End the
+last line with a newline too. Without one it may have been cut short, so it isn't carried out, and unless it's
+blank you're told `error: your last line had no newline, so it was ignored` before the connection closes.
 
 You can commit and go home. From your commit until the reveal, silence doesn't close your connection,
 and your seat, name, key and plan are kept however long you're away, unless you `quit` or the server is

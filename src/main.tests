@@ -1358,3 +1358,11 @@ test "wherever a script is cut short, its whole lines are answered, and the rest
       == "{pipe_in(concat([whole_lines, "\n"]))}{if is_blank { "" } else { no_newline }}"
   })
 }
+
+test "a last line with no newline is reported up to the longest that's allowed" with scenarios {
+  with_server(() => {
+    expect pipe_in("x".repeat(1023)).ends_with(no_newline)
+    expect pipe_in("x".repeat(1025)).ends_with("help.\nerror: that line is too long\n")
+    expect pipe_in("quit\nx").ends_with("Goodbye.\n")
+  })
+}

@@ -149,7 +149,7 @@ fn Server.answer(edit self, client: ClientId) {
   // Any line can end the connection, and then the lines after it are dropped.
   while edit @inboxes.get(client) is some(inbox) and not inbox.is_paused() {
     if @work_left == 0 { return @set_deferred(client, true) }
-    has_line = inbox.reader.next_from_buffer(edit inbox.bytes, ended: false) catch _ {
+    has_line = inbox.reader.next_from_buffer(edit inbox.bytes, ended: inbox.has_ended) catch _ {
       @send(client, "error: that line is too long")
       return @hang_up(client)
     }
@@ -161,6 +161,15 @@ fn Server.answer(edit self, client: ClientId) {
     }
 
     line = inbox.reader.line().utf8_lossy()
+
+    // A last line with no newline may have been cut short.
+    if not inbox.reader.line_with_ending().ends_with("\n") {
+      if not line.is_blank() {
+        @send(client, "error: your last line had no newline, so it was ignored")
+      }
+
+      continue
+    }
 
     // A web page can make a browser post commands to this port.
     if line.contains(" HTTP/") { return @hang_up(client) }
