@@ -856,6 +856,25 @@ test "legs answers on a day with too many pairings to try" with scenarios {
   })
 }
 
+test "a count of four digits stays apart from its label, and lined up" with scenarios {
+  with_schedule(shuttle(99), [], () => {
+    legs = screens.spaced(List.filled_by(98, at => at + 1))
+    for letter in 0..26 {
+      _ = send("ann", "add {screens.letter_name(letter)} {legs}\n")
+    }
+
+    for name in ["ann", "bo"] { _ = send(name, "commit\n") }
+    expect receive("ann").contains("""
+      Uncovered    1 x 100 =   100            Uncovered  99 x 100 =  9900
+      Deadheads 2450 x  30 = 73500            Deadheads   0 x  30 =     0
+      Breaches    78 x  70 =  5460            Breaches    0 x  70 =     0
+      Penalty                79060            Penalty                9900
+
+      bo wins, with 9900 penalty points to 79060.
+      """)
+  })
+}
+
 test "a day's 100th leg is refused" with scenarios {
   expect complaint(shuttle(100)).contains("spring.txt, line 103: a day can have 99 legs at most")
 }
