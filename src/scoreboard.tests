@@ -55,3 +55,29 @@ test "times past midnight leave the columns aligned" {
        2  STL 01:00+1 - ORD 02:10+1            2  STL 01:00+1 - ORD 02:10+1
     """)
 }
+
+// A day has 99 legs at most, and a plan has 26 pairings, which can each break 3 limits.
+type Uncovered = Int where 0 <= it <= 99
+type Deadheads = Int where 0 <= it <= 26 * 99
+type Breaches = Int where 0 <= it <= 26 * 3
+
+test "every score has its words apart, and its figures lined up" (
+  uncovered: Uncovered,
+  deadheads: Deadheads,
+  breaches: Breaches,
+) {
+  total = Score { uncovered, deadheads, breaches }
+  lines = score_lines(total)
+  expect lines.map(line => line.words().list().join(" ")) == [
+    "Uncovered {uncovered} x 100 = {uncovered * 100}",
+    "Deadheads {deadheads} x 30 = {deadheads * 30}",
+    "Breaches {breaches} x 70 = {breaches * 70}",
+    "Penalty {total.points()}",
+  ]
+
+  // A count under 1,000 needs no more room than a small one.
+  expect lines.all(line => line.size == if deadheads < 1000 { 27 } else { 28 })
+  for line in lines[..3] {
+    expect line.find('x') == lines[0].find('x') and line.find('=') == lines[0].find('=')
+  }
+}
