@@ -64,16 +64,18 @@ fn uncovered_lines(plan: Plan) -> List<Text> {
 }
 
 fn score_lines(total: Score) -> List<Text> {
+  // Only deadheads can run to four digits.
+  count_width = if total.deadheads < 1000 { 3 } else { 4 }
   [
-    charge("Uncovered", total.uncovered, score.points_per_uncovered_leg),
-    charge("Deadheads", total.deadheads, score.points_per_deadhead),
-    charge("Breaches", total.breaches, score.points_per_breach),
-    "Penalty{figure(total.points(), 20)}",
+    charge("Uncovered", total.uncovered, count_width, score.points_per_uncovered_leg),
+    charge("Deadheads", total.deadheads, count_width, score.points_per_deadhead),
+    charge("Breaches", total.breaches, count_width, score.points_per_breach),
+    "Penalty{figure(total.points(), count_width + 17)}",
   ]
 }
 
-fn charge(label: Str, count: Count, price: u8) -> Text {
-  "{label.pad_end(9)}{figure(count, 4)} x{figure(price, 4)} ={figure(count * price, 6)}"
+fn charge(label: Str, count: Count, count_width: Size, price: u8) -> Text {
+  "{label.pad_end(9)} {figure(count, count_width)} x{figure(price, 4)} ={figure(count * price, 6)}"
 }
 
 fn figure(number: Int, width: Size) -> Text { "{number}".pad_start(width) }
