@@ -1327,11 +1327,12 @@ test "a planner who is far behind outlasts a flood of requests, but only if she 
 
 // Finishing sending
 
-// Sends bytes on a new connection, finishes sending, and returns all that arrives until it's
-// closed.
-fn pipe_in(bytes: [u8]) -> Text {
+// Sends bytes on a new connection, finishes sending after a delay, and returns all that arrives
+// until it's closed.
+fn pipe_in(bytes: [u8], delay: Duration = 0s) -> Text {
   socket = net.connect("127.0.0.1", scenarios.port) catch e { panic("{e}") }
   socket.add(bytes) catch e { panic("{e}") }
+  _ = tasks.sleep(delay)
   Net.shutdown(socket)
   var received = List<u8>()
   while tasks.limit_waits(5s, () => Net.read(socket, edit received, 1 << 16)) is :ok(_) {}
@@ -1383,5 +1384,20 @@ test "a last line with no newline is reported up to the longest that's allowed" 
     expect pipe_in("x".repeat(1023)).ends_with(no_newline)
     expect pipe_in("x".repeat(1025)).ends_with("help.\nerror: that line is too long\n")
     expect pipe_in("quit\nx").ends_with("Goodbye.\n")
+  })
+}
+
+test "a planner who finishes sending is still told the last of a flood of requests" with scenarios {
+  with_server(() => {
+    _ = join("bo")
+    (heard, _) = tasks.all(
+      () => pipe_in("join ann\n", delay: 50ms),
+      () => {
+        wait(10ms)
+        send("bo", "{"day 7\nday 8\n".repeat(600)}day 9\n")
+      },
+    )
+
+    expect heard.ends_with("* bo wants to play day 9\n")
   })
 }
