@@ -1,10 +1,11 @@
 # Notes
 
 ## Open questions about the spec
-- Should `day N` be able to discard a committed plan, if its planner agrees or has no rival? The ticket
-  "Pick the day to play" starts a day once every seated planner has asked for it, but rule 4 says that a
-  committed plan is the one that's revealed. Rule 4 is kept, so such a `day` is refused. A planner who
-  has committed and has no rival can change the day only by quitting and joining again.
+- Should news of a rival's comings and goings be thinned out, as requests are? A script that resumes and
+  drops thousands of times a second can still cut off a planner who reads more slowly than that news
+  comes. Only a replaced request may go untold, so all such news is sent.
+- Should a flood of requests be enough to drop a planner who isn't reading? The server can't tell her from a
+  very slow reader, so rule 12 wins. She's dropped only once text has waited 30 seconds for her.
 
 ## Rules that must always hold
 1. Both planners get the same legs, bases and limits. With `--schedule`, they're exactly those that the
@@ -33,8 +34,7 @@
 - A planner is told when the rival joins, commits, is away, is back, leaves or asks for a day.
   Asking for the same day twice running is news only once, whether by `day` or by `again`.
 - A planner is told of 1,000 requests at any pace, and of ten a second beyond that. Of those that come
-  faster, only the latest is told, within a tenth of a second and before any other text. So a flood of
-  requests doesn't by itself leave replies waiting for a planner who isn't reading.
+  faster, only the latest is told, within a tenth of a second and before any other text.
 - An edit that breaks a pairing is kept, as a draft.
 - Adding a leg that's already in the pairing keeps its place, and makes it flown or `d`, as typed.
 - An edit that names several legs is refused as a whole if any of them is wrong. Naming one twice isn't
@@ -65,6 +65,7 @@
   an HTTP request. So is one that takes nothing for 30 seconds while replies wait.
 - Commands can be sent without waiting for their replies. Once a client is 1 MiB behind in reading,
   its commands wait until it has caught up. If news puts it 2 MiB behind, it's closed.
+- A last line with no newline gets no error if it follows `quit`, and the usual one if it's too long.
 - When many clients send long scripts at once, they take turns, so others' commands can fall in between.
 - At most 32 clients can be connected without a seat. One more closes the oldest.
 - A client whose connection is being closed can still read its last replies, unless 64 later ones are

@@ -162,6 +162,8 @@ Proved, of days:
   seat, or when your rival loses theirs before the reveal.
 - A seated planner's `day` starts the day, is kept as a request, withdraws one or is refused, just as
   described above. A refused one changes nothing.
+- If a `resume` gets you your seat while your rival has a request, the reply ends with the line that names
+  your rival and that day.
 - A new day starts with empty plans, and doesn't cost you your seat, name, key or last result. The `quit`
   or `join` that starts it can still lose you your seat.
 - The reply to `rules` is made from the bases, turn and limits that both plans are accepted and scored by.
@@ -202,8 +204,8 @@ Proved, of scoring:
 
 Proved, of the whole server:
 - It never panics, whatever clients send or a schedule holds, so no check at run time can stop it. The
-  room also finishes answering every command, though one client can keep the others waiting. These don't
-  cover running out of memory, and they rely on the claims of Stet's own libraries.
+  room also finishes answering every command. These don't cover running out of memory, and they rely on the
+  claims of Stet's own libraries.
 
 Only tested:
 - The sockets: that a line is credited to the client that sent it, that each text goes to the client
@@ -211,13 +213,18 @@ Only tested:
   past generated crowds, and commands have to get the same replies one by one as all at once. Games are played
   twice on the whole server, with and without one planner's edits, and the others have to get the same
   bytes.
+- That no client holds up the others for more than two seconds, which is timed on the built server with
+  floods of eight kinds. Generated scripts have to be carried out in order for 1 MiB of replies after a hang-up,
+  and to get the error for a last line with no newline wherever they're cut short.
+- That a rival's requests don't cut off a planner who reads half a kilobyte a second or more, and that she's
+  told of the one that stands.
 - That silence doesn't close a committed planner's connection before the reveal, and that a client whom
   news puts 2 MiB behind is dropped.
 - That each key is new, and is sent only to its planner. Whoever has a key can read that seat's plan.
 - That a valid `join`, `resume` or `again` is granted, that a `join` frees a seat that's no longer held,
   that the result is sent at the reveal, and that `result` still shows it later, as after a `resume`.
 - That a request lasts until something ends it, that it's granted when the rival leaves after a reveal,
-  and what each planner is told of it. Requests are compared with a plain model.
+  and the rest of what each planner is told of it. Requests are compared with a plain model.
 - Reading commands, and what each edit does to its pairing. Edits are compared with a plain model.
 - Reading a schedule, refusing a wrong one, and starting on the day that `--day` names. Generated schedules
   have to read back as they were written, and the largest is played on the built server.
