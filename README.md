@@ -2,7 +2,7 @@
 
 A game for two airline crew planners, played over TCP with a line client. Both get the same day's
 flight legs, and each secretly chains them into pairings. When both have committed, the server shows
-the plans side by side, and the lower penalty wins.
+the plans side by side, and the lower penalty wins. Equal penalties are a draw.
 
 ## Running it
 
@@ -14,7 +14,8 @@ the plans side by side, and the lower penalty wins.
 saves nothing. Anyone who can reach the port can take a free seat, and the connection isn't encrypted,
 so run it on a network that you trust.
 
-Each planner connects, as with `nc 127.0.0.1 9000`, and types commands. This is a short game on day 1:
+Each planner connects, as with `nc 127.0.0.1 9000`, and types commands. You can start planning before a
+rival joins. This is a short game on day 1:
 
     join ann
     legs
@@ -60,7 +61,8 @@ When your seat is freed, your key and your result go with it.
 
 `day 7` asks for day 7, while you're planning or after a reveal. It starts, with empty plans, once every
 seated planner has asked for it, so at once if you have no rival. You keep your seat, your key and your
-last result, and later days follow on from it. After a reveal, `again` asks for the next day.
+last result, and later days follow on from it. After a reveal, `again` asks for the next day, and a
+newcomer who joins starts the next day at once. Day 1 follows the last.
 
 You have one request at most, and a new one replaces it. Asking for the day that you're on withdraws your
 request, or after the reveal asks to replay it. If your rival gives up the seat, your request is granted
@@ -75,7 +77,7 @@ one, and your rival can't start one that you asked for earlier.
 
 ## The rules
 
-Each edit is answered with the pairing, checked. It's **accepted** if it starts at a crew base and ends
+Each edit is kept, and answered with the pairing, checked. It's **accepted** if it starts at a crew base and ends
 at the same one, and each leg leaves from where the last one landed, at least the turn time later. Until
 then it's a **draft**, and a plan with a draft can't be committed.
 
