@@ -6,29 +6,11 @@ import server/scenarios {
 }
 import ./plan { Plan }
 import ./screens
+import ./scenes/helpers {
+  ann_commits, backward, bo_thinks, connect, fill_plan, join, receive, resume_line, reveal_plans,
+  seat_both, seat_both_and_commit, send, send_last, shuttle, spring, with_schedule, with_server,
+}
 import ./timetable { flight_day }
-
-fn with_server(scenario: fn()) {
-  scenarios.run(main, settings: ["--listen", "127.0.0.1:8090", "--day", "1"], scenario)
-}
-
-// Sends text on the named connection, which stays open, and returns what arrives within a second.
-fn send(connection: Str, text: Str) -> Text {
-  write_bytes(connection, text, 1s).bytes().utf8_lossy()
-}
-
-fn receive(connection: Str) -> Text { send(connection, "") }
-
-// Sends text, expects the server to close the connection, and returns what it said first.
-fn send_last(connection: Str, text: Str) -> Text {
-  reply = write_bytes(connection, text, 1s)
-  expect reply.is_closed()
-  reply.bytes().utf8_lossy()
-}
-
-fn connect(connection: Str) {
-  expect receive(connection).starts_with("Welcome to Pairing Duel.")
-}
 
 test "a line may arrive in pieces or end in CR LF, and nothing is read after quit" with scenarios {
   with_server(() => {
@@ -59,20 +41,9 @@ test "a shutdown tells the clients, and doesn't wait long for them" with scenari
   })
 }
 
-fn join(name: Str) -> Text {
-  connect(name)
-  send(name, "join {name}\n")
-}
-
-fn seat_both() {
-  _ = join("ann")
-  _ = join("bo")
-  expect receive("ann") == "* bo has joined\n"
-}
-
 test "two planners get the same legs, and a third client gets no seat" with scenarios {
   with_server(() => {
-    seat_both()
+    _ = seat_both()
     legs = "{screens.timetable(Plan.new(flight_day(1)))}\n"
     expect send("ann", "legs\n") == legs
     expect send("bo", "legs\n") == legs
@@ -101,7 +72,7 @@ test "of four clients who join at once, two are seated" with scenarios {
 
 test "whoever takes an open seat doesn't get the plan that was made there" with scenarios {
   with_server(() => {
-    seat_both()
+    _ = seat_both()
     expect send("bo", "add A 1 3 9\n").starts_with("Pairing A is accepted.")
     expect send_last("bo", "quit\n") == "Goodbye.\n"
     expect receive("ann") == "* bo has left, and the seat is open\n"
@@ -113,7 +84,7 @@ test "whoever takes an open seat doesn't get the plan that was made there" with 
 test "the second commit reveals both plans to both planners, and then neither can change"
     with scenarios {
   with_server(() => {
-    seat_both()
+    _ = seat_both()
     _ = send("ann", "add A 1 3 9\n")
     expect send("ann", "commit\n") == "Your plan is committed.\n"
     expect receive("bo") == "* ann has committed\n"
@@ -133,7 +104,7 @@ test "the second commit reveals both plans to both planners, and then neither ca
 
 test "planners who commit at once each get one reveal" with scenarios {
   with_server(() => {
-    seat_both()
+    _ = seat_both()
     names = ["ann", "bo"]
     replies =
       simulate(only: [], () => tasks.map(names, name => send(name, "commit\n") + receive(name)))
@@ -145,7 +116,7 @@ test "planners who commit at once each get one reveal" with scenarios {
 fn seen_by_others(planner: Str, rival: Str, moves: Str) -> Text {
   var seen = ""
   with_server(() => {
-    seat_both()
+    _ = seat_both()
     connect("bystander")
     _ = send(rival, "add A 1 3 9\n")
     for line in moves.lines() + ["commit"] { _ = send(planner, "{line}\n") }
@@ -167,7 +138,7 @@ test "what others are sent before the reveal is the same whatever a planner buil
 
 test "a planner who has seen the reveal can't come back and plan that day again" with scenarios {
   with_server(() => {
-    seat_both()
+    _ = seat_both()
     _ = send("ann", "commit\n")
     _ = send("bo", "commit\nquit\n")
     expect join("bo2").contains("Day 2 has")
@@ -175,15 +146,9 @@ test "a planner who has seen the reveal can't come back and plan that day again"
   })
 }
 
-// Returns the line that the greeting says to come back with.
-fn resume_line(greeting: Str) -> Text {
-  "{greeting.lines()[0].cut_text("come back with: ").1 else panic("no key")}\n"
-}
-
 test "a planner who loses the connection gets the plan back, and nobody else does" with scenarios {
   with_server(() => {
-    resume = resume_line(join("ann"))
-    _ = join("bo")
+    resume = seat_both().ann
     _ = send("ann", "add A 1 3 9\n")
     close("ann")
     expect receive("bo") == "* ann is away, and has 10 minutes to come back\n"
@@ -232,8 +197,7 @@ test "of three clients who resume one seat at once, one keeps it and its plan" w
 
 test "a planner who is dropped for not reading keeps the seat and the plan" with scenarios {
   with_server(() => {
-    resume = resume_line(join("ann"))
-    _ = join("bo")
+    resume = seat_both().ann
     _ = send("ann", "add A 1 3 9\n")
     _ = write_bytes("ann", "help\n".repeat(5000), 0s)
     wait(28s)
@@ -282,25 +246,16 @@ test "a planner who sends a long script, and reads its replies, isn't dropped" w
   })
 }
 
-type Request = plan | legs | help | commit | typo
+type Word = plan | legs | help | commit | typo
 type Repeats = Int where 1 <= it <= 30
-type Requests = List<(Request, Repeats)> where it.size <= 3
-
-// Puts all of day 1's legs in each of Ann's pairings, so that a few commands get over a megabyte of
-// replies.
-fn fill_plan() {
-  all_legs = screens.spaced(List.filled_by(23, at => 23 - at))
-  for letter in 0..26 {
-    _ = send("ann", "add {screens.letter_name(letter)} {all_legs}\n")
-  }
-}
+type Runs = List<(Word, Repeats)> where it.size <= 3
 
 // Returns the replies to a planner who sends these pieces in turn.
 fn replies_to(pieces: [Text]) -> Text {
   var replies = ""
   with_server(() => {
     _ = join("ann")
-    fill_plan()
+    fill_plan("ann", backward(23))
     for piece in pieces { replies.add(send("ann", piece)) }
   })
 
@@ -308,11 +263,11 @@ fn replies_to(pieces: [Text]) -> Text {
 }
 
 test "commands get the same replies, whether they're sent one by one or all at once" (
-  requests: Requests,
+  runs: Runs,
   quits: Bool,
 ) with scenarios {
   var lines = List<Text>()
-  for (request, repeats) in requests { lines.append(List.filled(repeats, "{request.name}\n")) }
+  for (word, repeats) in runs { lines.append(List.filled(repeats, "{word.name}\n")) }
   if quits { lines.push("quit\n") }
   expect replies_to([lines.join("")]) == replies_to(lines)
 }
@@ -329,8 +284,7 @@ test "a key moves the seat away from a connection that's still open" with scenar
 
 test "after ten minutes away, a seat goes to a newcomer without its plan" with scenarios {
   with_server(() => {
-    resume = resume_line(join("ann"))
-    _ = join("bo")
+    resume = seat_both().ann
     _ = send("ann", "add A 1 3 9\n")
     close("ann")
     wait(590s)
@@ -346,8 +300,7 @@ test "after ten minutes away, a seat goes to a newcomer without its plan" with s
 
 test "a planner who is silent for an hour is disconnected, and keeps the plan" with scenarios {
   with_server(() => {
-    resume = resume_line(join("ann"))
-    _ = join("bo")
+    resume = seat_both().ann
     _ = send("ann", "add A 1 3 9\n")
     wait(59m)
     expect send("bo", "plan\n") == "You have no pairings.\n"
@@ -356,20 +309,6 @@ test "a planner who is silent for an hour is disconnected, and keeps the plan" w
     expect send_last("ann", "") == ""
     expect send("laptop", "{resume}plan\n").contains("Pairing A is accepted.")
   })
-}
-
-fn ann_commits() {
-  expect send("ann", "add A 1 3 9\ncommit\n").ends_with("Your plan is committed.\n")
-}
-
-// Seats both planners, has Ann commit, and returns her line for resuming.
-fn seat_both_and_commit(is_ann_first: Bool = true) -> Text {
-  if not is_ann_first { _ = join("bo") }
-  resume = resume_line(join("ann"))
-  if is_ann_first { _ = join("bo") }
-  ann_commits()
-  expect receive("bo").ends_with("* ann has committed\n")
-  resume
 }
 
 test "a planner can commit and go home, and a colleague plays against the plan later"
@@ -422,8 +361,7 @@ test "the reveal neither shortens nor restarts a planner's ten minutes" with sce
 
 test "when both planners are away, a newcomer gets the seat that hasn't committed" with scenarios {
   with_server(() => {
-    ann_resume = resume_line(join("ann"))
-    bo_resume = resume_line(join("bo"))
+    resume = seat_both()
     ann_commits()
     _ = send("bo", "add B 4 10 18\n")
     close("bo")
@@ -433,9 +371,9 @@ test "when both planners are away, a newcomer gets the seat that hasn't committe
 
     expect join("cy").contains("Day 1 has 23 legs. Your rival, ann, has committed.")
     expect send("cy", "plan\n") == "You have no pairings.\n"
-    expect send("ann", "{ann_resume}plan\n").contains("Pairing A is accepted.")
+    expect send("ann", "{resume.ann}plan\n").contains("Pairing A is accepted.")
     connect("bo")
-    expect send_last("bo", bo_resume) == "error: no seat has that key\n"
+    expect send_last("bo", resume.bo) == "error: no seat has that key\n"
   })
 }
 
@@ -461,14 +399,6 @@ test "a planner who comes back and quits gives up the committed plan" with scena
     expect join("bo").contains("You have no rival yet.")
     expect send("bo", "commit\n") == "Your plan is committed.\n"
   })
-}
-
-// Bo types `plan` this often, and is told no news.
-fn bo_thinks(times: Int, pause: Duration) {
-  for _ in 0..times {
-    wait(pause)
-    expect send("bo", "plan\n") == "You have no pairings.\n"
-  }
 }
 
 test "a committed planner can wait in silence for hours, and gets the reveal" with scenarios {
@@ -535,7 +465,7 @@ test "a committed planner who doesn't read is still dropped, however busy the se
 
 test "a crowd of silent clients pushes out its oldest, and never a planner" with scenarios {
   with_server(() => {
-    seat_both()
+    _ = seat_both()
     for i in 0..=32 { connect("visitor{i}") }
     expect send_last("visitor0", "") == "* too many clients are waiting\n"
     expect send("visitor1", "plan\n").starts_with("error: you need a seat")
@@ -585,7 +515,7 @@ test "whatever a crowd does, a planner gets back in at once" (kinds: Strangers) 
 
 test "the next day starts when both have asked for it, with empty plans" with scenarios {
   with_server(() => {
-    seat_both()
+    _ = seat_both()
     expect send("ann", "again\n") == "error: this day isn't over yet\n"
     expect send("ann", "result\n") == "error: you haven't finished a duel yet\n"
     _ = send("ann", "add A 1 3 9\n")
@@ -602,7 +532,7 @@ test "the next day starts when both have asked for it, with empty plans" with sc
 
 test "the next day starts when the only planner who hadn't asked for it leaves" with scenarios {
   with_server(() => {
-    seat_both()
+    _ = seat_both()
     for name in ["ann", "bo"] { _ = send(name, "commit\n") }
     expect send("ann", "again\n").ends_with("The next day starts when bo types again.\n")
     _ = send_last("bo", "quit\n")
@@ -613,7 +543,7 @@ test "the next day starts when the only planner who hadn't asked for it leaves" 
 test "the next day starts when that planner's seat is freed, even by a join that's refused"
     with scenarios {
   with_server(() => {
-    seat_both()
+    _ = seat_both()
     for name in ["ann", "bo"] { _ = send(name, "commit\n") }
     _ = send("ann", "again\n")
     close("bo")
@@ -626,8 +556,7 @@ test "the next day starts when that planner's seat is freed, even by a join that
 
 test "a planner who was away at the reveal can still read the result" with scenarios {
   with_server(() => {
-    resume = resume_line(join("ann"))
-    _ = join("bo")
+    resume = seat_both().ann
     _ = send("ann", "add A 1 3 9\ncommit\n")
     close("ann")
     _ = send("bo", "commit\nquit\n")
@@ -650,8 +579,8 @@ test "help and rules need no seat" with scenarios {
 
 // An airline's own schedule
 
-const spring = """
-  # Spring schedule
+const three_days = """
+  # Three days, in several styles
   bases DEN SLC
   turn 40
   duty 12:00
@@ -676,22 +605,14 @@ const spring = """
   DAY 07:00 DEN 09:50
   """
 
-// Starts a server on the schedule, and seats Ann and Bo.
-fn with_schedule(contents: [u8], flags: [Str], scenario: fn()) {
-  settings = ["--listen", "127.0.0.1:8090", "--schedule", "spring.txt"][..] + flags
-  scenarios.run(main, settings: settings, files: [("spring.txt", contents)], () => {
-    seat_both()
-    scenario()
-  })
-}
-
 test "both planners get the schedule's first day, with its bases and limits" with scenarios {
   contents = each(
-    copy spring.bytes,
-    concat(["\u{feff}", spring.replace("\n", "\r\n"), "\r\n"]),
-    concat(["# Z", [0xfc], "rich\n", spring]),
+    copy three_days.bytes,
+    concat(["\u{feff}", three_days.replace("\n", "\r\n"), "\r\n"]),
+    concat(["# Z", [0xfc], "rich\n", three_days]),
   )
   with_schedule(contents, [], () => {
+    _ = seat_both()
     for name in ["ann", "bo"] {
       expect send(name, "legs\n") == """
         8 legs. The crew bases are DEN and SLC.
@@ -723,7 +644,8 @@ fn expect_report(name: Str, line: Str, verdict: Str, ending: Str) {
 }
 
 test "pairings are checked by the schedule's rules" with scenarios {
-  with_schedule(spring, [], () => {
+  with_schedule(three_days, [], () => {
+    _ = seat_both()
     too_soon = "leg 4 leaves at 08:39, but after leg 3 the crew is ready at 08:40"
     expect_report("ann", "add A 3 4", "a draft", too_soon)
     expect_report("ann", "add B 3 5", "accepted", "2 crews on leg 3: 1 must ride")
@@ -736,7 +658,8 @@ test "pairings are checked by the schedule's rules" with scenarios {
 }
 
 test "the next day brings its own rules, and leaves the last result as it was" with scenarios {
-  with_schedule(spring, [], () => {
+  with_schedule(three_days, [], () => {
+    _ = seat_both()
     _ = send("ann", "add A 3 5\nadd B 2 6\nadd C 7 8\ncommit\n")
     verdict = "ann wins, with 200 penalty points to 270.\n"
     expect send("bo", "add A 3 5\nadd B 2 6 7 8\ncommit\n").contains(verdict)
@@ -756,7 +679,8 @@ test "the next day brings its own rules, and leaves the last result as it was" w
 }
 
 test "a day that runs past midnight is played and scored" with scenarios {
-  with_schedule(spring, ["--day", "2"], () => {
+  with_schedule(three_days, ["--day", "2"], () => {
+    _ = seat_both()
     expect send("ann", "legs\n").lines() == [
       "2 legs. The crew base is ORD.",
       "   1  ORD 23:00 - MSP 00:25+1",
@@ -774,8 +698,9 @@ test "a day that runs past midnight is played and scored" with scenarios {
 }
 
 test "day 1 follows the schedule's last, even if the file is gone" with scenarios {
-  with_schedule(spring, ["--day", "3"], () => {
-    remove_file("spring.txt")
+  with_schedule(three_days, ["--day", "3"], () => {
+    _ = seat_both()
+    remove_file("schedule.txt")
     expect send("ann", "legs\n").lines() == [
       "1 leg. The crew bases are DEN and SLC.",
       "   1  DAY 07:00 - DEN 09:50",
@@ -795,6 +720,7 @@ test "day 1 follows the schedule's last, even if the file is gone" with scenario
 
 test "a schedule of one day plays it again, with empty plans" with scenarios {
   with_schedule("bases DEN\nday\nDEN 6:00 BOI 8:00", [], () => {
+    _ = seat_both()
     for name in ["ann", "bo"] { _ = send(name, "commit\n") }
     _ = send("ann", "again\n")
     expect send("bo", "again\n")
@@ -803,9 +729,9 @@ test "a schedule of one day plays it again, with empty plans" with scenarios {
 }
 
 // Expects the server to refuse to start, and returns what it says is wrong.
-fn complaint(contents: [u8], flags: Str = "--schedule spring.txt") -> Text {
+fn complaint(contents: [u8], flags: Str = "--schedule schedule.txt") -> Text {
   var message = ""
-  scenarios.run(main, autostart: false, files: [("spring.txt", contents)], () => {
+  scenarios.run(main, autostart: false, files: [("schedule.txt", contents)], () => {
     ended = run_command("--listen 127.0.0.1:8090 {flags}")
     expect ended.exit_code == 2 and ended.stdout == ""
     message = ended.stderr
@@ -825,44 +751,32 @@ test "a schedule with a wrong line is refused, with that line's number" with sce
     (23, "", "line 22: this day has no legs"),
     (2, "", "line 6: this day has no bases"),
   )
-  var lines = spring.lines()
+  var lines = three_days.lines()
   lines[number - 1] = line
-  expect complaint(lines.join("\n")).contains("spring.txt, {expected}")
+  expect complaint(lines.join("\n")).contains("schedule.txt, {expected}")
 }
 
 test "a day that isn't there, an empty file and a missing one are refused" with scenarios {
   (contents, flags, expected) = each(
-    (spring, "--schedule spring.txt --day 4", "spring.txt: there is no day 4"),
-    ("", "--schedule spring.txt", "spring.txt: the schedule has no days"),
-    (spring, "--schedule fall.txt", "fall.txt\": no such file"),
+    (three_days, "--schedule schedule.txt --day 4", "schedule.txt: there is no day 4"),
+    ("", "--schedule schedule.txt", "schedule.txt: the schedule has no days"),
+    (three_days, "--schedule fall.txt", "fall.txt\": no such file"),
   )
   message = complaint(contents, flags)
   expect message.contains(expected) and not message.contains("line")
 }
 
-// One day of five-minute legs, back and forth between two airports.
-fn shuttle(leg_count: Int) -> Text {
-  legs = List.filled_by(leg_count, at => {
-    (from, to) = if at % 2 == 0 { ("AAA", "BBB") } else { ("BBB", "AAA") }
-    "{from} {at / 6}:{at % 6}0 {to} {at / 6}:{at % 6}5\n"
-  })
-
-  "bases AAA\nturn 5\nday\n{legs.join("")}"
-}
-
 test "legs answers on a day with too many pairings to try" with scenarios {
   with_schedule(shuttle(99), [], () => {
+    _ = seat_both()
     expect send("ann", "legs\n").ends_with("  99  AAA 16:20 - BBB 16:25\nOut of reach: 99\n")
   })
 }
 
 test "a count of four digits stays apart from its label, and lined up" with scenarios {
   with_schedule(shuttle(99), [], () => {
-    legs = screens.spaced(List.filled_by(98, at => at + 1))
-    for letter in 0..26 {
-      _ = send("ann", "add {screens.letter_name(letter)} {legs}\n")
-    }
-
+    _ = seat_both()
+    fill_plan("ann", List.filled_by(98, at => at + 1))
     for name in ["ann", "bo"] { _ = send(name, "commit\n") }
     expect receive("ann").contains("""
       Uncovered    1 x 100 =   100            Uncovered  99 x 100 =  9900
@@ -876,7 +790,7 @@ test "a count of four digits stays apart from its label, and lined up" with scen
 }
 
 test "a day's 100th leg is refused" with scenarios {
-  expect complaint(shuttle(100)).contains("spring.txt, line 103: a day can have 99 legs at most")
+  expect complaint(shuttle(100)).contains("schedule.txt, line 103: a day can have 99 legs at most")
 }
 
 // Picking the day
@@ -895,7 +809,7 @@ test "a planner with no rival changes the day at once" with scenarios {
 
 test "a day starts once both have asked for it, and that ends their requests" with scenarios {
   with_server(() => {
-    seat_both()
+    _ = seat_both()
     for _ in 0..2 {
       expect send("ann", "day 7\n") == "Day 7 starts when bo types day 7.\n"
     }
@@ -915,7 +829,7 @@ test "a day starts once both have asked for it, and that ends their requests" wi
 
 test "asking for the current day only withdraws a request" with scenarios {
   with_server(() => {
-    seat_both()
+    _ = seat_both()
     _ = send("ann", "add A 1 3 9\nday 7\n")
     expect send("ann", "day 1\n") == "You're staying on day 1.\n"
     expect receive("bo") == "* ann wants to play day 7\n"
@@ -937,18 +851,10 @@ test "a finished day can be replayed, and the result and the key are kept" with 
   })
 }
 
-// Both planners commit what they have, and read the reveal.
-fn reveal_plans(one: Str, other: Str) {
-  _ = send(one, "commit\n")
-  for reply in [send(other, "commit\n"), receive(one)] {
-    expect reply.ends_with("Type again to play the next day.\n")
-  }
-}
-
 test "again asks for the next day, and a rival who leaves after the reveal grants a request"
     with scenarios {
   with_server(() => {
-    seat_both()
+    _ = seat_both()
     reveal_plans("ann", "bo")
     _ = send("ann", "day 7\n")
     expect receive("bo") == "* ann wants to play day 7\n"
@@ -975,7 +881,7 @@ test "again asks for the next day, and a rival who leaves after the reveal grant
 test "a rival who leaves before the reveal ends a request" with scenarios {
   does_quit = each(true, false)
   with_server(() => {
-    seat_both()
+    _ = seat_both()
     _ = send("ann", "add A 1 3 9\nday 7\n")
     if does_quit {
       _ = send_last("bo", "quit\n")
@@ -991,29 +897,8 @@ test "a rival who leaves before the reveal ends a request" with scenarios {
   })
 }
 
-const readme_schedule = """
-  # These settings hold for every day.
-  bases DEN SLC
-  turn 40
-  duty 12:00
-
-  day
-  BOI 05:30 DEN 07:25
-  DEN 06:00 BOI 08:00
-  BOI 08:40 DEN 10:35
-  SLC 18:40 PHX 20:20
-  PHX 22:40 SLC 00:20+1
-
-  day
-  bases ORD
-  turn 20
-  ORD 23:00 MSP 00:25+1
-  MSP 00:45+1 ORD 02:10+1
-  """
-
 test "only a day that the schedule has can be picked, and only from a seat" with scenarios {
-  settings = ["--listen", "127.0.0.1:8090", "--schedule", "spring.txt", "--day", "1"]
-  scenarios.run(main, settings: settings, files: [("spring.txt", readme_schedule.bytes)], () => {
+  with_schedule(spring, ["--day", "1"], () => {
     _ = join("ann")
     for number in ["3", "0", "10000", "9".repeat(1019)] {
       expect send("ann", "day {number}\n")
@@ -1049,7 +934,7 @@ test "a planner who has committed can't change the day, even with no rival" with
 
 test "a request that was made before committing can't be granted until the reveal" with scenarios {
   with_server(() => {
-    seat_both()
+    _ = seat_both()
     _ = send("ann", "day 7\n")
     ann_commits()
     close("ann")
@@ -1064,7 +949,7 @@ test "a request that was made before committing can't be granted until the revea
 
 test "a planner who has committed can still withdraw a request" with scenarios {
   with_server(() => {
-    seat_both()
+    _ = seat_both()
     _ = send("ann", "day 7\n")
     ann_commits()
     expect send("ann", "day 1\n") == "You're staying on day 1.\n"
@@ -1074,7 +959,7 @@ test "a planner who has committed can still withdraw a request" with scenarios {
 
 test "planners who ask for a day at once each see it start once" with scenarios {
   with_server(() => {
-    seat_both()
+    _ = seat_both()
     names = ["ann", "bo"]
     replies =
       simulate(only: [], () => tasks.map(names, name => send(name, "day 7\n") + receive(name)))
@@ -1084,8 +969,7 @@ test "planners who ask for a day at once each see it start once" with scenarios 
 
 test "a request outlasts a connection, and a planner who is away isn't overruled" with scenarios {
   with_server(() => {
-    resume = resume_line(join("ann"))
-    _ = join("bo")
+    resume = seat_both().ann
     _ = send("ann", "day 7\n")
     close("ann")
     wait(20m)
@@ -1097,8 +981,7 @@ test "a request outlasts a connection, and a planner who is away isn't overruled
 
 test "a planner who comes back is told of the rival's request, if it still stands" with scenarios {
   with_server(() => {
-    _ = join("ann")
-    resume = resume_line(join("bo"))
+    resume = seat_both().bo
     close("bo")
     _ = send("ann", "day 7\n")
     welcome = "Welcome back, bo.\nDay 1 has 23 legs. Your rival is ann. Type legs to start.\n"
@@ -1117,8 +1000,7 @@ test "a planner who comes back is told of the rival's request, if it still stand
 test "a planner who comes back is told the day's number, if the rival asked by again"
     with scenarios {
   with_server(() => {
-    _ = join("ann")
-    resume = resume_line(join("bo"))
+    resume = seat_both().bo
     reveal_plans("ann", "bo")
     close("bo")
     _ = send("ann", "again\n")
@@ -1136,7 +1018,7 @@ test "a newcomer plays the day that was asked for, unless the asker's seat is fr
   (asker, rival) = each(("ann", "bo"), ("bo", "ann"))
   (does_asker_leave, day) = each((false, 7), (true, 2))
   with_server(() => {
-    seat_both()
+    _ = seat_both()
     reveal_plans("ann", "bo")
     _ = send(asker, "day 7\n")
     close(rival)
@@ -1149,15 +1031,9 @@ test "a newcomer plays the day that was asked for, unless the asker's seat is fr
 // Floods of commands
 
 test "a planner comes back in time, though her rival has just flooded and hung up" with scenarios {
-  settings = ["--listen", "127.0.0.1:8090", "--schedule", "shuttle.txt"]
-  scenarios.run(main, settings: settings, files: [("shuttle.txt", shuttle(99).bytes)], () => {
-    resume = resume_line(join("ann"))
-    _ = join("bo")
-    all_legs = screens.spaced(List.filled_by(99, at => 99 - at))
-    for letter in 0..26 {
-      _ = send("bo", "add {screens.letter_name(letter)} {all_legs}\n")
-    }
-
+  with_schedule(shuttle(99), [], () => {
+    resume = seat_both().ann
+    fill_plan("bo", backward(99))
     _ = send("ann", "add A 1 2\n")
     close("ann")
 
@@ -1193,7 +1069,7 @@ test "a script whose sender hangs up runs in order for 1 MiB of replies, and not
 ) with scenarios {
   with_server(() => {
     resume = resume_line(join("ann"))
-    fill_plan()
+    fill_plan("ann", backward(23))
 
     // Ann reads a first run, to find how much has been said before each leg is added.
     _ = send("ann", "clear Z\n")
@@ -1226,8 +1102,7 @@ test "a script whose sender hangs up runs in order for 1 MiB of replies, and not
 test "scripts that share a busy server are each carried out in full" with scenarios {
   hangs_up = each(false, true)
   with_server(() => {
-    resume = resume_line(join("ann"))
-    _ = join("bo")
+    resume = seat_both().ann
     help = send("bo", "help\n")
     names: List<Text> = ["ann", "bo", "cy", "di", "ed"]
     for name in names[2..] { connect(name) }
@@ -1264,7 +1139,7 @@ test "however fast requests come, a slow reader keeps up, and hears the one that
   bursts: Bursts,
 ) with scenarios {
   with_server(() => {
-    seat_both()
+    _ = seat_both()
     if is_revealed { reveal_plans("ann", "bo") }
     since = checkpoint()
     var heard = ""
@@ -1286,7 +1161,7 @@ test "however fast requests come, a slow reader keeps up, and hears the one that
 
 test "requests at an ordinary pace are all told, however long they go on" with scenarios {
   with_server(() => {
-    seat_both()
+    _ = seat_both()
     for day in 2..1200 {
       _ = send("bo", "day {day}\nday 9999\n")
       expect receive("ann") == "* bo wants to play day {day}\n* bo wants to play day 9999\n"
@@ -1296,7 +1171,7 @@ test "requests at an ordinary pace are all told, however long they go on" with s
 
 test "the last of a flood of requests is told before the news that follows it" with scenarios {
   with_server(() => {
-    seat_both()
+    _ = seat_both()
     _ = send("bo", "{"day 7\nday 8\n".repeat(1000)}day 9\ncommit\n")
     wait(1s)
     expect receive("ann").ends_with("* bo wants to play day 9\n* bo has committed\n")
@@ -1307,7 +1182,7 @@ test "a planner who is far behind outlasts a flood of requests, but only if she 
     with scenarios {
   does_read = each(true, false)
   with_server(() => {
-    seat_both()
+    _ = seat_both()
     _ = write_bytes("ann", "help\n".repeat(2000), 0s)
     var told = ""
     for _ in 0..5 {
