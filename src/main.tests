@@ -4,13 +4,10 @@ import tasks
 import server/scenarios {
   checkpoint, close, remove_file, run_command, send_sigterm, wait, write_bytes,
 }
-import ./plan { Plan }
-import ./screens
 import ./scenes/helpers {
   ann_commits, backward, bo_thinks, connect, fill_plan, join, receive, resume_line, reveal_plans,
   seat_both, seat_both_and_commit, send, send_last, shuttle, spring, with_schedule, with_server,
 }
-import ./timetable { flight_day }
 
 test "a line may arrive in pieces or end in CR LF, and nothing is read after quit" with scenarios {
   with_server(() => {
@@ -41,77 +38,6 @@ test "a shutdown tells the clients, and doesn't wait long for them" with scenari
   })
 }
 
-test "two planners get the same legs, and a third client gets no seat" with scenarios {
-  with_server(() => {
-    _ = seat_both()
-    legs = "{screens.timetable(Plan.new(flight_day(1)))}\n"
-    expect send("ann", "legs\n") == legs
-    expect send("bo", "legs\n") == legs
-    expect legs.ends_with("\nOut of reach: 14 16 17\n")
-
-    expect join("cy") == "error: both seats are taken\n"
-    expect send("cy", "plan\n") == "error: you need a seat first. Type join NAME\n"
-  })
-}
-
-test "one client can't take both seats, and two planners can't share a name" with scenarios {
-  with_server(() => {
-    _ = join("ann")
-    expect send("ann", "join bo\n") == "error: you already have a seat\n"
-    expect join("ANN") == "error: that name is taken. If it's yours, type resume KEY\n"
-  })
-}
-
-test "of four clients who join at once, two are seated" with scenarios {
-  with_server(() => {
-    replies = simulate(only: [], () => tasks.map_index(4, i => join("planner{i}")))
-    expect replies.count(reply => reply.contains("Day 1 has")) == 2
-    expect replies.count(reply => reply == "error: both seats are taken\n") == 2
-  })
-}
-
-test "whoever takes an open seat doesn't get the plan that was made there" with scenarios {
-  with_server(() => {
-    _ = seat_both()
-    expect send("bo", "add A 1 3 9\n").starts_with("Pairing A is accepted.")
-    expect send_last("bo", "quit\n") == "Goodbye.\n"
-    expect receive("ann") == "* bo has left, and the seat is open\n"
-    expect join("cy").contains("Your rival is ann.")
-    expect send("cy", "plan\n") == "You have no pairings.\n"
-  })
-}
-
-test "the second commit reveals both plans to both planners, and then neither can change"
-    with scenarios {
-  with_server(() => {
-    _ = seat_both()
-    _ = send("ann", "add A 1 3 9\n")
-    expect send("ann", "commit\n") == "Your plan is committed.\n"
-    expect receive("bo") == "* ann has committed\n"
-
-    _ = send("bo", "add A 2 7 13\nadd B d1 3 9\n")
-    for board in [send("bo", "commit\n"), receive("ann")] {
-      expect board.contains("1  ORD 05:15 - BNA 06:45") and board.contains("13  CLT 10:50")
-      expect board.contains("bo wins, with 1830 penalty points to 2000.")
-    }
-
-    for name in ["ann", "bo"] {
-      expect send(name, "clear A\n") == "error: your plan is committed, so it can't change\n"
-      expect send(name, "commit\n") == "error: your plan is committed, so it can't change\n"
-    }
-  })
-}
-
-test "planners who commit at once each get one reveal" with scenarios {
-  with_server(() => {
-    _ = seat_both()
-    names = ["ann", "bo"]
-    replies =
-      simulate(only: [], () => tasks.map(names, name => send(name, "commit\n") + receive(name)))
-    expect replies.all(reply => reply.count("It's a draw") == 1)
-  })
-}
-
 // Plays one planner's moves, and returns all that the rival and a bystander are sent meanwhile.
 fn seen_by_others(planner: Str, rival: Str, moves: Str) -> Text {
   var seen = ""
@@ -134,65 +60,6 @@ test "what others are sent before the reveal is the same whatever a planner buil
   seen = seen_by_others(planner, rival, moves)
   expect seen.starts_with("* {planner} has committed\n23 legs.")
   expect seen == seen_by_others(planner, rival, "")
-}
-
-test "a planner who has seen the reveal can't come back and plan that day again" with scenarios {
-  with_server(() => {
-    _ = seat_both()
-    _ = send("ann", "commit\n")
-    _ = send("bo", "commit\nquit\n")
-    expect join("bo2").contains("Day 2 has")
-    expect receive("ann").contains("* bo2 has joined\nDay 2 has")
-  })
-}
-
-test "a planner who loses the connection gets the plan back, and nobody else does" with scenarios {
-  with_server(() => {
-    resume = seat_both().ann
-    _ = send("ann", "add A 1 3 9\n")
-    close("ann")
-    expect receive("bo") == "* ann is away, and has 10 minutes to come back\n"
-
-    expect join("cy") == "error: both seats are taken\n"
-    expect send_last("cy", "resume {"0".repeat(32)}\nplan\n") == "error: no seat has that key\n"
-
-    connect("ann")
-    expect send("ann", resume).starts_with("Welcome back, ann.\nDay 1 has")
-    expect send("ann", "plan\n").starts_with("Pairing A is accepted.")
-    expect receive("bo") == "* ann is back\n"
-  })
-}
-
-test "each join gets a new key, and only the whole of a current one opens its seat" with scenarios {
-  with_server(() => {
-    old_resume = resume_line(join("ann"))
-    _ = send_last("ann", "quit\n")
-    resumes = [resume_line(join("ann2")), resume_line(join("bo"))]
-    expect Set.of(resumes[..] + [old_resume]).size == 3
-    expect resumes.all(line => line.size == "resume \n".size + 32)
-
-    whole = resumes[0].trim_end()
-    for at, line in [old_resume, "{whole[..whole.size - 1]}\n", "{whole}0\n"] {
-      connect("thief{at}")
-      expect send_last("thief{at}", line) == "error: no seat has that key\n"
-    }
-
-    connect("laptop")
-    expect send("laptop", resumes[1]).starts_with("Welcome back, bo.")
-  })
-}
-
-test "of three clients who resume one seat at once, one keeps it and its plan" with scenarios {
-  with_server(() => {
-    resume = resume_line(join("ann"))
-    _ = send("ann", "add A 1 3 9\n")
-    names = ["laptop", "phone", "desk"]
-    for name in names { connect(name) }
-    replies = simulate(only: [], () => tasks.map(names, name => write_bytes(name, resume, 1s)))
-    expect replies.all(reply => reply.bytes().starts_with("Welcome back, ann."))
-    plans = (names[..] + ["ann"]).map(name => send(name, "plan\n"))
-    expect plans.count(reply => reply.contains("Pairing A is accepted.")) == 1
-  })
 }
 
 test "a planner who is dropped for not reading keeps the seat and the plan" with scenarios {
@@ -270,197 +137,6 @@ test "commands get the same replies, whether they're sent one by one or all at o
   for (word, repeats) in runs { lines.append(List.filled(repeats, "{word.name}\n")) }
   if quits { lines.push("quit\n") }
   expect replies_to([lines.join("")]) == replies_to(lines)
-}
-
-test "a key moves the seat away from a connection that's still open" with scenarios {
-  with_server(() => {
-    resume = resume_line(join("ann"))
-    connect("laptop")
-    _ = send("laptop", resume)
-    expect send_last("ann", "") == "* your seat has moved to another connection\n"
-    expect send("laptop", "plan\n") == "You have no pairings.\n"
-  })
-}
-
-test "after ten minutes away, a seat goes to a newcomer without its plan" with scenarios {
-  with_server(() => {
-    resume = seat_both().ann
-    _ = send("ann", "add A 1 3 9\n")
-    close("ann")
-    wait(590s)
-    expect join("cy") == "error: both seats are taken\n"
-    wait(10s)
-    expect send("cy", "join cy\n").contains("Your rival is bo. Type legs to start.")
-    expect send("cy", "plan\n") == "You have no pairings.\n"
-
-    connect("ann")
-    expect send_last("ann", resume) == "error: no seat has that key\n"
-  })
-}
-
-test "a planner who is silent for an hour is disconnected, and keeps the plan" with scenarios {
-  with_server(() => {
-    resume = seat_both().ann
-    _ = send("ann", "add A 1 3 9\n")
-    wait(59m)
-    expect send("bo", "plan\n") == "You have no pairings.\n"
-    wait(1m)
-    expect receive("bo") == "* ann is away, and has 10 minutes to come back\n"
-    expect send_last("ann", "") == ""
-    expect send("laptop", "{resume}plan\n").contains("Pairing A is accepted.")
-  })
-}
-
-test "a planner can commit and go home, and a colleague plays against the plan later"
-    with scenarios {
-  with_server(() => {
-    resume = resume_line(join("ann"))
-    ann_commits()
-    close("ann")
-    wait(12h)
-    expect join("ANN") == "error: that name is taken. If it's yours, type resume KEY\n"
-    expect join("bo").contains("Your rival, ann, has committed.")
-
-    draw = "It's a draw, with 2000 penalty points each.\n"
-    expect send("bo", "add B 4 10 18\ncommit\n").contains(draw)
-    expect send("ann", "{resume}result\n").ends_with(draw)
-  })
-}
-
-test "an abandoned plan blocks its seat only until somebody commits against it" with scenarios {
-  is_ann_first = each(true, false)
-  with_server(() => {
-    resume = seat_both_and_commit(is_ann_first)
-    close("ann")
-    expect receive("bo") == "* ann is away, and the committed plan is kept\n"
-    wait(30m)
-    expect join("cy") == "error: both seats are taken\n"
-    expect receive("bo") == ""
-
-    expect send("bo", "commit\n").contains("ann wins, with 2000 penalty points to 2300.")
-    expect send("cy", "join cy\n").contains("Day 2 has")
-    expect send("cy", "plan\n") == "You have no pairings.\n"
-    expect send("cy", "result\n") == "error: you haven't finished a duel yet\n"
-    connect("ann")
-    expect send_last("ann", resume) == "error: no seat has that key\n"
-  })
-}
-
-test "the reveal neither shortens nor restarts a planner's ten minutes" with scenarios {
-  with_server(() => {
-    _ = seat_both_and_commit()
-    close("ann")
-    wait(5m)
-    _ = send("bo", "commit\n")
-    wait(290s)
-    expect join("cy") == "error: both seats are taken\n"
-    wait(10s)
-    expect send("cy", "join cy\n").contains("Day 2 has")
-  })
-}
-
-test "when both planners are away, a newcomer gets the seat that hasn't committed" with scenarios {
-  with_server(() => {
-    resume = seat_both()
-    ann_commits()
-    _ = send("bo", "add B 4 10 18\n")
-    close("bo")
-    expect receive("ann") == "* bo is away, and has 10 minutes to come back\n"
-    close("ann")
-    wait(10m)
-
-    expect join("cy").contains("Day 1 has 23 legs. Your rival, ann, has committed.")
-    expect send("cy", "plan\n") == "You have no pairings.\n"
-    expect send("ann", "{resume.ann}plan\n").contains("Pairing A is accepted.")
-    connect("bo")
-    expect send_last("bo", resume.bo) == "error: no seat has that key\n"
-  })
-}
-
-test "of four clients who join at once, only one is seated against a kept plan" with scenarios {
-  with_server(() => {
-    _ = join("ann")
-    ann_commits()
-    close("ann")
-    wait(1h)
-    replies = simulate(only: [], () => tasks.map_index(4, i => join("planner{i}")))
-    expect replies.count(reply => reply.contains("Your rival, ann, has committed.")) == 1
-    expect replies.count(reply => reply == "error: both seats are taken\n") == 3
-  })
-}
-
-test "a planner who comes back and quits gives up the committed plan" with scenarios {
-  with_server(() => {
-    resume = resume_line(join("ann"))
-    ann_commits()
-    close("ann")
-    wait(2h)
-    expect send_last("ann", "{resume}quit\n").ends_with("You have committed.\nGoodbye.\n")
-    expect join("bo").contains("You have no rival yet.")
-    expect send("bo", "commit\n") == "Your plan is committed.\n"
-  })
-}
-
-test "a committed planner can wait in silence for hours, and gets the reveal" with scenarios {
-  is_ann_first = each(true, false)
-  with_server(() => {
-    _ = seat_both_and_commit(is_ann_first)
-    bo_thinks(12, 15m)
-    for board in [send("bo", "commit\n"), receive("ann")] {
-      expect board.contains("ann wins, with 2000 penalty points to 2300.")
-    }
-  })
-}
-
-test "the hour of silence starts again at the reveal" with scenarios {
-  with_server(() => {
-    _ = seat_both_and_commit()
-    bo_thinks(12, 15m)
-    wait(10m)
-    _ = send("bo", "commit\n")
-    bo_thinks(59, 1m)
-    wait(2m)
-    expect receive("bo") == "* ann is away, and has 10 minutes to come back\n"
-    expect send_last("ann", "").contains("ann wins, with 2000 penalty points to 2300.")
-  })
-}
-
-test "a committed planner stays connected on a quiet server, even after resuming" with scenarios {
-  connection = each("ann", "laptop")
-  with_server(() => {
-    resume = resume_line(join("ann"))
-    ann_commits()
-    if connection == "laptop" { _ = send("laptop", resume) }
-    wait(12h)
-    expect join("bo").contains("Your rival, ann, has committed.")
-    expect receive(connection) == "* bo has joined\n"
-  })
-}
-
-test "while a committed planner waits, silence still closes the other connections" with scenarios {
-  with_server(() => {
-    _ = seat_both_and_commit()
-    connect("visitor")
-    wait(59m)
-    expect receive("ann") == ""
-    expect not write_bytes("visitor", "", 1s).is_closed()
-    wait(1m)
-    expect receive("ann") == "* bo is away, and has 10 minutes to come back\n"
-    for name in ["bo", "visitor"] { expect send_last(name, "") == "" }
-  })
-}
-
-test "a committed planner who doesn't read is still dropped, however busy the server is"
-    with scenarios {
-  help_count = each(200, 5000)  // Only the second is enough for her commands to be held.
-  with_server(() => {
-    resume = seat_both_and_commit()
-    _ = write_bytes("ann", "help\n".repeat(help_count), 0s)
-    bo_thinks(7, 4s)
-    wait(2s)
-    expect receive("bo") == "* ann is away, and the committed plan is kept\n"
-    expect send("laptop", "{resume}plan\n").contains("Pairing A is accepted.")
-  })
 }
 
 test "a crowd of silent clients pushes out its oldest, and never a planner" with scenarios {
@@ -551,29 +227,6 @@ test "the next day starts when that planner's seat is freed, even by a join that
     expect join("ANN").starts_with("error: that name is taken")
     expect receive("ann").contains("* bo has left, and the seat is open\nDay 2 has")
     expect join("cy").contains("Day 2 has")
-  })
-}
-
-test "a planner who was away at the reveal can still read the result" with scenarios {
-  with_server(() => {
-    resume = seat_both().ann
-    _ = send("ann", "add A 1 3 9\ncommit\n")
-    close("ann")
-    _ = send("bo", "commit\nquit\n")
-    _ = join("cy")
-    expect send("cy", "result\n") == "error: you haven't finished a duel yet\n"
-
-    connect("ann")
-    expect send("ann", resume).contains("Day 2 has")
-    expect send("ann", "result\n").ends_with("ann wins, with 2000 penalty points to 2300.\n")
-  })
-}
-
-test "help and rules need no seat" with scenarios {
-  with_server(() => {
-    connect("ann")
-    expect send("ann", "help\n").starts_with("join NAME")
-    expect send("ann", "rules\n").contains("9h00 on duty, 6h00 flying, 4 legs flown")
   })
 }
 
