@@ -1,30 +1,9 @@
 // These tests run the real main on a simulated network and clock.
-import net
 import tasks
-import server/scenarios {
-  checkpoint, close, remove_file, run_command, send_sigterm, wait, write_bytes,
-}
+import server/scenarios { checkpoint, close, run_command, send_sigterm, wait, write_bytes }
 import ./scenes/helpers {
-  backward, connect, fill_plan, join, receive, resume_line, reveal_plans, seat_both, send,
-  send_last, shuttle, with_schedule, with_server,
-}
-
-test "a line may arrive in pieces or end in CR LF, and nothing is read after quit" with scenarios {
-  with_server(() => {
-    connect("ann")
-    expect send("ann", "\n  \nfly\n").starts_with("error: unknown command")
-    expect send("ann", "qu") == ""
-    expect send_last("ann", "it\r\nfly\n") == "Goodbye.\n"
-  })
-}
-
-test "a line that's too long, or an HTTP request, ends the connection" with scenarios {
-  with_server(() => {
-    connect("long")
-    expect send_last("long", "x".repeat(2000)) == "error: that line is too long\n"
-    connect("browser")
-    expect send_last("browser", "POST / HTTP/1.1\r\n\r\nquit\n") == ""
-  })
+  backward, connect, fill_plan, join, pipe_in, receive, resume_line, reveal_plans, seat_both, send,
+  send_last, shuttle, three_days, with_schedule, with_server,
 }
 
 test "a shutdown tells the clients, and doesn't wait long for them" with scenarios {
@@ -104,41 +83,6 @@ test "a planner whom news puts 2 MiB behind is dropped, and keeps the plan" with
   })
 }
 
-test "a planner who sends a long script, and reads its replies, isn't dropped" with scenarios {
-  with_server(() => {
-    script = "join ann\nadd A 8 15 21 23\n{"move A 8 4\nmove A 8 1\n".repeat(2500)}commit\n"
-    replies = send("ann", script)
-    expect replies.count("Pairing A is") == 5001
-    expect replies.ends_with("Your plan is committed.\n")
-  })
-}
-
-type Word = plan | legs | help | commit | typo
-type Repeats = Int where 1 <= it <= 30
-type Runs = List<(Word, Repeats)> where it.size <= 3
-
-// Returns the replies to a planner who sends these pieces in turn.
-fn replies_to(pieces: [Text]) -> Text {
-  var replies = ""
-  with_server(() => {
-    _ = join("ann")
-    fill_plan("ann", backward(23))
-    for piece in pieces { replies.add(send("ann", piece)) }
-  })
-
-  replies
-}
-
-test "commands get the same replies, whether they're sent one by one or all at once" (
-  runs: Runs,
-  quits: Bool,
-) with scenarios {
-  var lines = List<Text>()
-  for (word, repeats) in runs { lines.append(List.filled(repeats, "{word.name}\n")) }
-  if quits { lines.push("quit\n") }
-  expect replies_to([lines.join("")]) == replies_to(lines)
-}
-
 test "a crowd of silent clients pushes out its oldest, and never a planner" with scenarios {
   with_server(() => {
     _ = seat_both()
@@ -189,157 +133,6 @@ test "whatever a crowd does, a planner gets back in at once" (kinds: Strangers) 
   })
 }
 
-// An airline's own schedule
-
-const three_days = """
-  # Three days, in several styles
-  bases DEN SLC
-  turn 40
-  duty 12:00
-  flying 8:00
-  day
-  SLC 06:00 DEN 07:30
-  DEN 06:00 BOI 08:00
-  BOI 05:30 DEN 07:25
-  BOI 08:40 DEN 10:35
-  BOI 08:39 DEN 10:30
-  PHX 22:40 SLC 00:20+1
-  SLC 18:40 PHX 20:20
-  DEN 16:30 SLC 18:00
-
-  Day,,,
-  msp,0:45+1,ord,2:10+1
-  ord,23:00,msp,0:25+1
-  bases,ord,,
-  turn,20,,
-  legs,1,,
-  day
-  DAY 07:00 DEN 09:50
-  """
-
-test "both planners get the schedule's first day, with its bases and limits" with scenarios {
-  contents = each(
-    copy three_days.bytes,
-    concat(["\u{feff}", three_days.replace("\n", "\r\n"), "\r\n"]),
-    concat(["# Z", [0xfc], "rich\n", three_days]),
-  )
-  with_schedule(contents, [], () => {
-    _ = seat_both()
-    for name in ["ann", "bo"] {
-      expect send(name, "legs\n") == """
-        8 legs. The crew bases are DEN and SLC.
-           1  BOI 05:30 - DEN 07:25
-           2  SLC 06:00 - DEN 07:30
-           3  DEN 06:00 - BOI 08:00
-           4  BOI 08:39 - DEN 10:30
-           5  BOI 08:40 - DEN 10:35
-           6  DEN 16:30 - SLC 18:00
-           7  SLC 18:40 - PHX 20:20
-           8  PHX 22:40 - SLC 00:20+1
-        Out of reach: 1 4
-
-        """
-    }
-
-    for name in ["ann", "bo", "visitor"] {
-      rules = send(name, "rules\n")
-      expect rules.contains("(DEN and SLC are bases)") and rules.contains("at least 40 minutes")
-      expect rules.contains(": 12h00 on duty, 8h00 flying, 4 legs flown\n")
-    }
-  })
-}
-
-// Expects the reply to Ann's or Bo's edit to have this verdict and this ending.
-fn expect_report(name: Str, line: Str, verdict: Str, ending: Str) {
-  reply = send(name, "{line}\n")
-  expect reply.lines()[0].contains(" is {verdict}") and reply.ends_with("{ending}\n")
-}
-
-test "pairings are checked by the schedule's rules" with scenarios {
-  with_schedule(three_days, [], () => {
-    _ = seat_both()
-    too_soon = "leg 4 leaves at 08:39, but after leg 3 the crew is ready at 08:40"
-    expect_report("ann", "add A 3 4", "a draft", too_soon)
-    expect_report("ann", "add B 3 5", "accepted", "2 crews on leg 3: 1 must ride")
-    expect_report("ann", "add C 2 6", "accepted", "12h00 on duty, 3h00 flying, 2 legs flown")
-    too_long = "18h20 on duty, 6h20 flying, 4 legs flown\n   !  breach: over 12h00 on duty"
-    expect_report("ann", "add C 7 8", "accepted", too_long)
-    not_back = "it ends at DEN, and has to get back to SLC\n   !  2 crews on leg 2: 1 must ride"
-    expect_report("ann", "add D 2", "a draft", not_back)
-  })
-}
-
-test "the next day brings its own rules, and leaves the last result as it was" with scenarios {
-  with_schedule(three_days, [], () => {
-    _ = seat_both()
-    _ = send("ann", "add A 3 5\nadd B 2 6\nadd C 7 8\ncommit\n")
-    verdict = "ann wins, with 200 penalty points to 270.\n"
-    expect send("bo", "add A 3 5\nadd B 2 6 7 8\ncommit\n").contains(verdict)
-    expect send("ann", "again\n").contains(verdict)
-    result = send("bo", "result\n").trim_prefix("* ann wants to play again\n")
-    expect result.contains("breach: over 12h00 on duty") and result.ends_with(verdict)
-
-    for reply in [send("bo", "again\n"), receive("ann")] {
-      expect reply.starts_with("Day 2 has 2 legs.")
-    }
-
-    rules = send("ann", "rules\n")
-    expect rules.contains("(ORD is the base)") and rules.contains("at least 20 minutes")
-    expect rules.contains(": 12h00 on duty, 8h00 flying, 1 leg flown\n")
-    expect send("bo", "result\n") == result
-  })
-}
-
-test "a day that runs past midnight is played and scored" with scenarios {
-  with_schedule(three_days, ["--day", "2"], () => {
-    _ = seat_both()
-    expect send("ann", "legs\n").lines() == [
-      "2 legs. The crew base is ORD.",
-      "   1  ORD 23:00 - MSP 00:25+1",
-      "   2  MSP 00:45+1 - ORD 02:10+1",
-    ]
-    too_many = "3h10 on duty, 2h50 flying, 2 legs flown\n   !  breach: over 1 leg flown"
-    expect_report("ann", "add A 1 2", "accepted", too_many)
-    draft = send("bo", "add A 2 1\n")
-    expect draft.starts_with("Pairing A is a draft")
-    expect draft.contains("leg 1 leaves at 23:00, but after leg 2 the crew is ready at 02:30+1\n")
-
-    _ = send("bo", "clear A\nadd A 1 d2\nadd B d1 2\ncommit\n")
-    expect send("ann", "commit\n").contains("bo wins, with 60 penalty points to 70.")
-  })
-}
-
-test "day 1 follows the schedule's last, even if the file is gone" with scenarios {
-  with_schedule(three_days, ["--day", "3"], () => {
-    _ = seat_both()
-    remove_file("schedule.txt")
-    expect send("ann", "legs\n").lines() == [
-      "1 leg. The crew bases are DEN and SLC.",
-      "   1  DAY 07:00 - DEN 09:50",
-      "Out of reach: 1",
-    ]
-    rules = send("ann", "rules\n")
-    expect rules.contains("at least 40 minutes") and rules.contains(", 4 legs flown\n")
-    expect send("bo", "add A 1\nclear A\n").starts_with("Pairing A is a draft")
-
-    _ = send("ann", "commit\n")
-    expect send("bo", "commit\nagain\n").contains("It's a draw, with 100 penalty points each.")
-    for reply in [send("ann", "again\n"), receive("bo")] {
-      expect reply.contains("Day 1 has 8 legs.")
-    }
-  })
-}
-
-test "a schedule of one day plays it again, with empty plans" with scenarios {
-  with_schedule("bases DEN\nday\nDEN 6:00 BOI 8:00", [], () => {
-    _ = seat_both()
-    for name in ["ann", "bo"] { _ = send(name, "commit\n") }
-    _ = send("ann", "again\n")
-    expect send("bo", "again\n")
-      .ends_with("Day 1 has 1 leg. Your rival is ann. Type legs to start.\n")
-  })
-}
-
 // Expects the server to refuse to start, and returns what it says is wrong.
 fn complaint(contents: [u8], flags: Str = "--schedule schedule.txt") -> Text {
   var message = ""
@@ -376,29 +169,6 @@ test "a day that isn't there, an empty file and a missing one are refused" with 
   )
   message = complaint(contents, flags)
   expect message.contains(expected) and not message.contains("line")
-}
-
-test "legs answers on a day with too many pairings to try" with scenarios {
-  with_schedule(shuttle(99), [], () => {
-    _ = seat_both()
-    expect send("ann", "legs\n").ends_with("  99  AAA 16:20 - BBB 16:25\nOut of reach: 99\n")
-  })
-}
-
-test "a count of four digits stays apart from its label, and lined up" with scenarios {
-  with_schedule(shuttle(99), [], () => {
-    _ = seat_both()
-    fill_plan("ann", List.filled_by(98, at => at + 1))
-    for name in ["ann", "bo"] { _ = send(name, "commit\n") }
-    expect receive("ann").contains("""
-      Uncovered    1 x 100 =   100            Uncovered  99 x 100 =  9900
-      Deadheads 2450 x  30 = 73500            Deadheads   0 x  30 =     0
-      Breaches    78 x  70 =  5460            Breaches    0 x  70 =     0
-      Penalty                79060            Penalty                9900
-
-      bo wins, with 9900 penalty points to 79060.
-      """)
-  })
 }
 
 test "a day's 100th leg is refused" with scenarios {
@@ -574,68 +344,6 @@ test "a planner who is far behind outlasts a flood of requests, but only if she 
     }
 
     expect told.contains("* ann is away") == not does_read
-  })
-}
-
-// Finishing sending
-
-// Sends bytes on a new connection, finishes sending after a delay, and returns all that arrives
-// until it's closed.
-fn pipe_in(bytes: [u8], delay: Duration = 0s) -> Text {
-  socket = net.connect("127.0.0.1", scenarios.port) catch e { panic("{e}") }
-  socket.add(bytes) catch e { panic("{e}") }
-  _ = tasks.sleep(delay)
-  Net.shutdown(socket)
-  var received = List<u8>()
-  while tasks.limit_waits(5s, () => Net.read(socket, edit received, 1 << 16)) is :ok(_) {}
-  received.utf8_lossy()
-}
-
-const no_newline = "error: your last line had no newline, so it was ignored\n"
-
-test "a last line with no newline is ignored, and its sender is told" with scenarios {
-  (last_line, ending) = each(("commit", no_newline), ("  ", ""))
-  with_server(() => {
-    _ = join("ann")
-    replies = pipe_in("join bo\nadd A 1 3 9\n{last_line}")
-    expect replies.contains("Pairing A is accepted.\n   1  ORD 05:15 - BNA 06:45\n")
-    expect replies.ends_with("3 legs flown\n{ending}")
-    expect receive("ann") == "* bo has joined\n* bo is away, and has 10 minutes to come back\n"
-  })
-}
-
-table ScriptLine | text: Str {
-  help           | "help\n"
-  indented       | " \t commit \r\n"
-  blank          | " \t\r\n"
-  accented       | "é\n"
-  longest        | "{"x".repeat(1023)}\n"
-}
-
-type ScriptLines = List<ScriptLine> where it.size <= 4
-type CutSize = Int where 0 <= it <= 12
-
-test "wherever a script is cut short, its whole lines are answered, and the rest is reported" (
-  lines: ScriptLines,
-  cut_size: CutSize,
-  is_far_behind: Bool,
-) with scenarios {
-  with_server(() => {
-    opening = "help\n".repeat(if is_far_behind { 2000 } else { 5 })
-    script = "{opening}{lines.map(line => line.text).join("")}".into_bytes()
-    sent = script[..script.size - cut_size]
-    (whole_lines, rest) = sent.cut_last('\n')
-    is_blank = (rest else panic("no newline")).all(byte => " \t\r".has(byte))
-    expect pipe_in(sent)
-      == "{pipe_in(concat([whole_lines, "\n"]))}{if is_blank { "" } else { no_newline }}"
-  })
-}
-
-test "a last line with no newline is reported up to the longest that's allowed" with scenarios {
-  with_server(() => {
-    expect pipe_in("x".repeat(1023)).ends_with(no_newline)
-    expect pipe_in("x".repeat(1025)).ends_with("help.\nerror: that line is too long\n")
-    expect pipe_in("quit\nx").ends_with("Goodbye.\n")
   })
 }
 

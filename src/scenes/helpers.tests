@@ -1,5 +1,7 @@
 // What the scenes share. A scene is a test that runs the real main on a simulated network and
 // clock, and looks only at what clients see. Each connection has a name, usually its planner's.
+import net
+import tasks
 import server/scenarios { write_bytes }
 import /src/main
 import /src/screens
@@ -35,6 +37,18 @@ pub fn send_last(connection: Str, text: Str) -> Text {
 
 pub fn connect(connection: Str) {
   expect receive(connection).starts_with("Welcome to Pairing Duel.")
+}
+
+// Sends bytes on a new connection, finishes sending after a delay, and returns all that arrives
+// until it's closed.
+pub fn pipe_in(bytes: [u8], delay: Duration = 0s) -> Text {
+  socket = net.connect("127.0.0.1", scenarios.port) catch e { panic("{e}") }
+  socket.add(bytes) catch e { panic("{e}") }
+  _ = tasks.sleep(delay)
+  Net.shutdown(socket)
+  var received = List<u8>()
+  while tasks.limit_waits(5s, () => Net.read(socket, edit received, 1 << 16)) is :ok(_) {}
+  received.utf8_lossy()
 }
 
 // Taking seats
@@ -123,6 +137,33 @@ pub const spring = """
   turn 20
   ORD 23:00 MSP 00:25+1
   MSP 00:45+1 ORD 02:10+1
+  """
+
+// Refusals are tested by spoiling its lines, which they name by number.
+pub const three_days = """
+  # Three days, in several styles
+  bases DEN SLC
+  turn 40
+  duty 12:00
+  flying 8:00
+  day
+  SLC 06:00 DEN 07:30
+  DEN 06:00 BOI 08:00
+  BOI 05:30 DEN 07:25
+  BOI 08:40 DEN 10:35
+  BOI 08:39 DEN 10:30
+  PHX 22:40 SLC 00:20+1
+  SLC 18:40 PHX 20:20
+  DEN 16:30 SLC 18:00
+
+  Day,,,
+  msp,0:45+1,ord,2:10+1
+  ord,23:00,msp,0:25+1
+  bases,ord,,
+  turn,20,,
+  legs,1,,
+  day
+  DAY 07:00 DEN 09:50
   """
 
 // One day of five-minute legs, back and forth between two airports.
