@@ -1,7 +1,9 @@
 // Plays each game twice on the real main, once with Ann's moves and once without them. Until the
 // reveal, everyone else has to be sent the same bytes in both.
-import server/scenarios { close, wait, write_bytes }
-import ./main
+import server/scenarios { close, wait }
+import ./helpers { connect, seat_both, send, with_server }
+
+with scenarios
 
 type Person = ann | bo | cy
 
@@ -51,7 +53,7 @@ type Game {
 // Returns all that has arrived for the person. A key is hidden only in the reply to their own join.
 fn Game.send(edit self, person: Person, text: Str) -> Text {
   edit player = @players[Int(person)]
-  reply = write_bytes(player.connection, text, 1s).bytes().utf8_lossy()
+  reply = send(player.connection, text)
   if reply.contains("Your plan is committed.") { player.has_committed = true }
   if text.starts_with("join") and reply.cut_text("come back with: resume ").1 is some(rest) {
     player.key = rest.first_bytes(32)
@@ -84,7 +86,7 @@ fn Game.act(edit self, person: Person, action: Action) -> Text {
 // Plays the steps up to the reveal.
 fn play(steps: [Step]) -> Game {
   var game = Game {}
-  scenarios.run(main.main, settings: ["--listen", "127.0.0.1:8090", "--day", "1"], () => {
+  with_server(() => {
     for (person, action) in steps {
       reply = game.act(person, action)
       if reply.contains("Type again to play the next day.") {
@@ -125,7 +127,7 @@ fn expect_no_leak(first: Person, second: Person, script: [Step]) -> Text {
 test "whatever anyone does, others can't tell what Ann has built" (
   is_ann_first: Bool,
   script: Script,
-) with scenarios {
+) {
   _ = if is_ann_first {
     expect_no_leak(:ann, :bo, script)
   } else {
@@ -133,7 +135,7 @@ test "whatever anyone does, others can't tell what Ann has built" (
   }
 }
 
-test "no reply to day depends on Ann's plan" with scenarios {
+test "no reply to day depends on Ann's plan" {
   (first, second) = each((Person.ann, Person.bo), (:bo, :ann))
   seen = expect_no_leak(first, second, [
     (:ann, :day(2)),
@@ -148,7 +150,7 @@ test "no reply to day depends on Ann's plan" with scenarios {
   expect seen.contains("Day 2 has") and seen.contains("error: ann has committed, so the day")
 }
 
-test "no news of Ann depends on her plan, as planners drop, resume, quit and join" with scenarios {
+test "no news of Ann depends on her plan, as planners drop, resume, quit and join" {
   (first, second) = each((Person.ann, Person.bo), (:bo, :ann))
   var script = List<Step>()
   for ann_moves in [[Move.commit, :plan], [:clear, :commit]] {
@@ -187,4 +189,28 @@ test "no news of Ann depends on her plan, as planners drop, resume, quit and joi
   ] {
     expect seen.contains("* ann {news}")
   }
+}
+
+// Plays one planner's moves, and returns all that the rival and a bystander are sent meanwhile.
+fn seen_by_others(planner: Str, rival: Str, moves: Str) -> Text {
+  var seen = ""
+  with_server(() => {
+    _ = seat_both()
+    connect("bystander")
+    _ = send(rival, "add A 1 3 9\n")
+    for line in moves.lines() + ["commit"] { _ = send(planner, "{line}\n") }
+    for name in [rival, "bystander"] {
+      seen.add(send(name, "legs\nplan\nadd B 2 7 13\nadd C 1\nremove D 4\ncommit\n"))
+    }
+  })
+
+  seen
+}
+
+test "what others are sent before the reveal is the same whatever a planner builds" {
+  (planner, rival) = each(("ann", "bo"), ("bo", "ann"))
+  moves = "add A 1 3 9\nadd B 13 2 7\ncommit\nmove B 13 3\nadd D 4 99\nadd D 4\nclear D\nplan\nlegs"
+  seen = seen_by_others(planner, rival, moves)
+  expect seen.starts_with("* {planner} has committed\n23 legs.")
+  expect seen == seen_by_others(planner, rival, "")
 }
