@@ -138,6 +138,18 @@ test "planners who ask for a day at once each see it start once" {
   })
 }
 
+test "a command applies to the day that's running when it arrives, even a commit" {
+  with_server(() => {
+    _ = seat_both()
+    _ = send("ann", "add A 1 3 9\nday 7\n")
+    _ = send("bo", "day 7\n")
+    expect send("ann", "commit\n")
+      == "Day 7 has 25 legs. Your rival is bo. Type legs to start.\nYour plan is committed.\n"
+    expect send("ann", "plan\n") == "You have no pairings.\n"
+    expect send("bo", "commit\n").contains("It's a draw, with 2500 penalty points each.")
+  })
+}
+
 // When a rival leaves
 
 test "again asks for the next day, and a rival who leaves after the reveal grants a request" {

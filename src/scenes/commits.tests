@@ -30,6 +30,14 @@ test "the second commit reveals both plans to both planners, and then neither ca
   })
 }
 
+test "a plan that's mended by a move beats an empty one" {
+  with_server(() => {
+    _ = seat_both()
+    _ = send("ann", "add A 1 9 3\nmove A 3 2\nadd B 4 10 18\ncommit\n")
+    expect send("bo", "commit\n").contains("ann wins, with 1700 penalty points to 2300.")
+  })
+}
+
 test "planners who commit at once each get one reveal" {
   with_server(() => {
     _ = seat_both()

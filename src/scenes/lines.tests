@@ -17,6 +17,14 @@ test "a line may arrive in pieces or end in CR LF, and nothing is read after qui
   })
 }
 
+test "a byte-order mark spoils only the first command" {
+  with_server(() => {
+    connect("cy")
+    expect send("cy", "\u{feff}join cy\n") == "error: unknown command. Type help for a list\n"
+    expect send("cy", "join cy\n").starts_with("Hello, cy.")
+  })
+}
+
 test "a line that's too long, or an HTTP request, ends the connection" {
   with_server(() => {
     connect("long")

@@ -1,6 +1,9 @@
 // Playing an airline's own schedule. Those that are refused are in main.tests.
 import server/scenarios { remove_file }
-import ./helpers { fill_plan, receive, seat_both, send, shuttle, three_days, with_schedule }
+import /src/screens
+import ./helpers {
+  join, spring, fill_plan, receive, seat_both, send, shuttle, three_days, with_schedule,
+}
 
 with scenarios
 
@@ -147,5 +150,43 @@ test "a count of four digits stays apart from its label, and lined up" {
 
       bo wins, with 9900 penalty points to 79060.
       """)
+  })
+}
+
+// Mistakes that get no warning
+
+test "a day can need more than 26 pairings, and have no leg out of reach" {
+  legs = "DEN 6:00 BOI 7:00\nBOI 8:00 DEN 9:00\n".repeat(27)
+  with_schedule("bases DEN\nday\n{legs}", [], () => {
+    _ = seat_both()
+    listing = send("ann", "legs\n")
+    expect listing.starts_with("54 legs.") and listing.lines().size == 55
+    expect not listing.contains("Out of reach")
+    for letter in 0..26 {
+      name = screens.letter_name(letter)
+      expect send("ann", "add {name} {letter + 1} {letter + 28}\n")
+        .starts_with("Pairing {name} is accepted.")
+    }
+
+    expect send("ann", "plan\n").ends_with("\nUncovered legs: 27 54\n")
+    _ = send("ann", "commit\n")
+    expect send("bo", "commit\n").contains("ann wins, with 200 penalty points to 5400.")
+  })
+}
+
+test "a comment runs past a bare CR, and a row that starts with #N/A is one" {
+  last_line = each("#N/A,8:40,DEN,10:35", "# back\rBOI 8:40 DEN 10:35")
+  with_schedule("bases DEN\nday\nDEN 6:00 BOI 8:00\n{last_line}\n", [], () => {
+    _ = join("ann")
+    expect send("ann", "legs\n")
+      == "1 leg. The crew base is DEN.\n   1  DEN 06:00 - BOI 08:00\nOut of reach: 1\n"
+  })
+}
+
+test "the opening settings of a second schedule fall in the first one's last day" {
+  with_schedule("{spring}\nlegs 1\nday\nDEN 6:00 BOI 8:00\n", ["--day", "2"], () => {
+    _ = join("ann")
+    expect send("ann", "rules\n").contains(", 1 leg flown\n")
+    expect send("ann", "day 3\nrules\n").contains(", 4 legs flown\n")
   })
 }

@@ -96,6 +96,14 @@ test "each join gets a new key, and only the whole of a current one opens its se
   })
 }
 
+test "a key can be typed in capitals" {
+  with_server(() => {
+    resume = resume_line(join("ann"))
+    connect("laptop")
+    expect send("laptop", resume.upper_ascii()).starts_with("Welcome back, ann.")
+  })
+}
+
 test "of three clients who resume one seat at once, one keeps it and its plan" {
   with_server(() => {
     resume = resume_line(join("ann"))
@@ -149,6 +157,22 @@ test "after ten minutes away, a seat goes to a newcomer without its plan" {
 
     connect("ann")
     expect send_last("ann", resume) == "error: no seat has that key\n"
+  })
+}
+
+test "after ten minutes away, a planner's own join discards her plan and her key" {
+  with_server(() => {
+    old_resume = seat_both().ann
+    _ = send("ann", "add A 1 3 9\n")
+    close("ann")
+    expect receive("bo") == "* ann is away, and has 10 minutes to come back\n"
+    wait(11m)
+    expect resume_line(join("ann")) != old_resume
+    expect send("ann", "plan\n") == "You have no pairings.\n"
+    expect receive("bo") == "* ann has left, and the seat is open\n* ann has joined\n"
+
+    connect("laptop")
+    expect send_last("laptop", old_resume) == "error: no seat has that key\n"
   })
 }
 
