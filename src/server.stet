@@ -123,7 +123,9 @@ fn Server.handle(edit self, take event: conns.Event<ClientId>) {
       @answer(client)
     }
     :closed(client, _) => {
-      // A client that's only waiting for its turn still has its commands carried out.
+      // `conns` may report a reset straight after the data that came before it. To hang up then on
+      // a client that's only waiting for its turn would drop the rest of its script. One that's
+      // behind too would never be resumed, since no :writable can follow.
       if edit @inboxes.get(client) is some(inbox) and inbox.is_deferred and not inbox.is_held {
         inbox.has_ended = true
       } else {
