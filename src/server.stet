@@ -4,12 +4,11 @@ import codec
 import conns { Conns }
 import net
 import rate_limit { Bucket, BucketLimit }
-import streams { LineReader }
 import tasks
+import ./inbox { Inbox, Input }
 import ./lobby { ClientId, Output, max_visitors }
 import ./room { Event, Room }
 
-const max_line_size = 1024
 const max_unread_replies = 1 << 20  // in bytes
 
 // Work is measured in bytes of replies, since no slow command has a very short one. A round is all
@@ -32,26 +31,24 @@ const limits = conns.Limits {
   write_timeout: 30s,
 }
 
-// What a client has sent that hasn't been answered yet, and what it's still to be told.
-type Inbox {
-  reader: LineReader = LineReader.new_fail_fast(max_line_size),
-  bytes: List<u8> = [],
+// What the server keeps for one client.
+type Session {
+  inbox: Inbox = Inbox.new(),
   is_held: Bool = false,      // until the client has read its replies
   is_deferred: Bool = false,  // until the next round
-  has_ended: Bool = false,
   // How many more bytes of replies may be thrown away, once the client can't be reached.
   discard_allowance: Size = max_unread_replies,
   request_allowance: Bucket,
   untold_request: Text? = none,
 }
 
-fn Inbox.is_paused(self) -> Bool { @is_held or @is_deferred }
+fn Session.is_paused(self) -> Bool { @is_held or @is_deferred }
 
 type Server {
   room: Room,
   connections: Conns<ClientId> = Conns.new(limits),
-  // A client has an inbox for exactly as long as the room knows it.
-  inboxes: Map<ClientId, Inbox> = Map(),
+  // A client has a session for exactly as long as the room knows it.
+  sessions: Map<ClientId, Session> = Map(),
   // Connections that the room is done with, but that may still be reading its last words, oldest
   // first.
   closing: List<ClientId> = [],
@@ -78,14 +75,14 @@ pub fn serve(listener: net.ConnId, take room: Room) {
 // Silence mustn't close the connection of a planner who's waiting for the reveal. All connections
 // share one idle timeout, but a pause starts it again, so this does that well before it runs out.
 fn Server.wait(edit self, listener: net.ConnId) {
-  if @room.waiting_client() is some(client) and @inboxes.get(client) is some(inbox) {
+  if @room.waiting_client() is some(client) and @sessions.get(client) is some(session) {
     @connections.pause(client, true)
-    @connections.pause(client, inbox.is_paused())
+    @connections.pause(client, session.is_paused())
   }
 
-  timeout = if @inboxes.any((_, inbox) => inbox.is_deferred) {
+  timeout = if @sessions.any((_, session) => session.is_deferred) {
     0s
-  } else if @inboxes.any((_, inbox) => inbox.untold_request is not none) {
+  } else if @sessions.any((_, session) => session.untold_request is not none) {
     request_pace.per
   } else {
     limits.idle_timeout / 4
@@ -96,11 +93,11 @@ fn Server.wait(edit self, listener: net.ConnId) {
 
 fn Server.start_round(edit self) {
   @work_left = round_work
-  for client in @inboxes.keys() {
+  for client in @sessions.keys() {
     @tell_request_if_due(client)
-    if @inboxes.get(client)?.is_deferred == true {
+    if @sessions.get(client)?.is_deferred == true {
       @set_deferred(client, false)
-      @answer(client)
+      @give_turn(client)
     }
 
     @deliver()
@@ -111,23 +108,25 @@ fn Server.handle(edit self, take event: conns.Event<ClientId>) {
   match take event {
     :accepted(socket, _) => @accept(take socket)
     :data(client, bytes) => {
-      if edit @inboxes.get(client) is some(inbox) { inbox.bytes.append(bytes) }
-      @answer(client)
+      if edit @sessions.get(client) is some(session) { session.inbox.add(bytes) }
+      @give_turn(client)
     }
     :read_closed(client) => {
-      if edit @inboxes.get(client) is some(inbox) { inbox.has_ended = true }
-      @answer(client)
+      if edit @sessions.get(client) is some(session) { session.inbox.finish() }
+      @give_turn(client)
     }
     :writable(client) => {
       @set_held(client, false)
-      @answer(client)
+      @give_turn(client)
     }
     :closed(client, _) => {
       // `conns` may report a reset straight after the data that came before it. To hang up then on
       // a client that's only waiting for its turn would drop the rest of its script. One that's
       // behind too would never be resumed, since no :writable can follow.
-      if edit @inboxes.get(client) is some(inbox) and inbox.is_deferred and not inbox.is_held {
-        inbox.has_ended = true
+      if edit @sessions.get(client) is some(session)
+          and session.is_deferred
+          and not session.is_held {
+        session.inbox.finish()
       } else {
         @hang_up(client)
       }
@@ -141,42 +140,36 @@ fn Server.accept(edit self, take socket: net.Conn) {
   @accepted_count +%= 1  // An id only has to differ from those in use, which `add` checks.
   client = ClientId(@accepted_count)
   if not @connections.add(client, take socket) { return }
-  @inboxes[client] = Inbox { request_allowance: Bucket.full(request_pace, Clock.monotonic()) }
+  @sessions[client] = Session { request_allowance: Bucket.full(request_pace, Clock.monotonic()) }
   @tell_room(client, :connect)
 }
 
-fn Server.answer(edit self, client: ClientId) {
+// Answers the client until it has to wait for something.
+fn Server.give_turn(edit self, client: ClientId) {
   @work_left = max(@work_left, min_turn_work)
 
   // Any line can end the connection, and then the lines after it are dropped.
-  while edit @inboxes.get(client) is some(inbox) and not inbox.is_paused() {
+  while edit @sessions.get(client) is some(session) and not session.is_paused() {
     if @work_left == 0 { return @set_deferred(client, true) }
-    has_line = inbox.reader.next_from_buffer(edit inbox.bytes, ended: inbox.has_ended) catch _ {
-      @send(client, "error: that line is too long")
-      return @hang_up(client)
-    }
-
-    if not has_line {
-      if not inbox.has_ended { return }
-      @tell_request(client)
-      return @hang_up(client)
-    }
-
-    line = inbox.reader.line().utf8_lossy()
-
-    // A last line with no newline may have been cut short.
-    if not inbox.reader.line_with_ending().ends_with("\n") {
-      if not line.is_blank() {
-        @send(client, "error: your last line had no newline, so it was ignored")
-      }
-
-      continue
-    }
-
-    // A web page can make a browser post commands to this port.
-    if line.contains(" HTTP/") { return @hang_up(client) }
-    if Event.of_line(line) is some(event) { @tell_room(client, event) }
+    input = session.inbox.next() else return
+    @answer(client, input)
     @deliver()
+  }
+}
+
+fn Server.answer(edit self, client: ClientId, input: Input) {
+  match input {
+    :line(line) => if Event.of_line(line) is some(event) { @tell_room(client, event) }
+    :no_newline => @send(client, "error: your last line had no newline, so it was ignored")
+    :too_long => {
+      @send(client, "error: that line is too long")
+      @hang_up(client)
+    }
+    :http => @hang_up(client)
+    :end => {
+      @tell_request(client)
+      @hang_up(client)
+    }
   }
 }
 
@@ -190,7 +183,7 @@ fn Server.deliver(edit self) {
     match output {
       :say(client, text) => @send(client, text)
       :request(client, text) => {
-        if edit @inboxes.get(client) is some(inbox) { inbox.untold_request = text }
+        if edit @sessions.get(client) is some(session) { session.untold_request = text }
         @tell_request_if_due(client)
       }
       :hang_up(client) => @hang_up(client)
@@ -199,16 +192,16 @@ fn Server.deliver(edit self) {
 }
 
 fn Server.tell_request_if_due(edit self, client: ClientId) {
-  if edit @inboxes.get(client) is some(inbox)
-      and inbox.untold_request is not none
-      and inbox.request_allowance.try_take(request_pace, Clock.monotonic()) is :allowed {
+  if edit @sessions.get(client) is some(session)
+      and session.untold_request is not none
+      and session.request_allowance.try_take(request_pace, Clock.monotonic()) is :allowed {
     @tell_request(client)
   }
 }
 
 fn Server.tell_request(edit self, client: ClientId) {
-  edit inbox = @inboxes.get(client) else return
-  if inbox.untold_request.take() is some(text) { @write(client, text) }
+  edit session = @sessions.get(client) else return
+  if session.untold_request.take() is some(text) { @write(client, text) }
 }
 
 // A request is told before whatever came after it, even if that's sooner than it's due.
@@ -238,27 +231,27 @@ fn Server.write(edit self, client: ClientId, text: Str) {
 // A script is carried out even if its sender has hung up. But such a client is never held, since no
 // replies wait for it, so this is all that limits the work that it can leave behind.
 fn Server.discard(edit self, client: ClientId, line: Str) {
-  edit inbox = @inboxes.get(client) else return
-  if line.size > inbox.discard_allowance { return @hang_up(client) }
-  inbox.discard_allowance -= line.size
+  edit session = @sessions.get(client) else return
+  if line.size > session.discard_allowance { return @hang_up(client) }
+  session.discard_allowance -= line.size
 }
 
 // A held client's commands wait, and it has extra room for the replies and news that are still due.
 fn Server.set_held(edit self, client: ClientId, is_held: Bool) {
-  edit inbox = @inboxes.get(client) else return
-  inbox.is_held = is_held
-  @connections.pause(client, inbox.is_paused())
+  edit session = @sessions.get(client) else return
+  session.is_held = is_held
+  @connections.pause(client, session.is_paused())
   @connections.set_max_unsent(client, max_unread_replies * if is_held { 2 } else { 1 })
 }
 
 fn Server.set_deferred(edit self, client: ClientId, is_deferred: Bool) {
-  edit inbox = @inboxes.get(client) else return
-  inbox.is_deferred = is_deferred
-  @connections.pause(client, inbox.is_paused())
+  edit session = @sessions.get(client) else return
+  session.is_deferred = is_deferred
+  @connections.pause(client, session.is_paused())
 }
 
 fn Server.hang_up(edit self, client: ClientId) {
-  if @inboxes.swap_remove(client) is none { return }
+  if @sessions.swap_remove(client) is none { return }
   @close(client)
   @tell_room(client, :disconnect)
 }
@@ -272,7 +265,7 @@ fn Server.close(edit self, client: ClientId) {
 }
 
 fn Server.say_goodbye(edit self) {
-  for client in @inboxes.keys() {
+  for client in @sessions.keys() {
     @send(client, "* the server is shutting down")
     @connections.close(client)
   }

@@ -5,9 +5,9 @@ const ann = ClientId(1)
 // Ann's script gets more replies than fit in one turn, and ends with a commit.
 fn server_in_mid_script() -> Server {
   var server = Server { room: Room.new(:made_up, 1) }
-  server.inboxes[ann] = Inbox { request_allowance: Bucket.full(request_pace, Clock.monotonic()) }
+  server.sessions[ann] = Session { request_allowance: Bucket.full(request_pace, Clock.monotonic()) }
   server.handle(:data(ann, "join ann\n{"help\n".repeat(100)}commit\n".into_bytes()))
-  expect server.inboxes.get(ann)?.is_deferred == true
+  expect server.sessions.get(ann)?.is_deferred == true
   server
 }
 
@@ -21,7 +21,7 @@ test "a script is finished, though its connection closes while it waits for its 
   var server = server_in_mid_script()
   server.handle(:closed(ann, :reset))
   server.start_round()
-  expect server.inboxes.is_empty()
+  expect server.sessions.is_empty()
   expect server.greet_newcomer().contains("Your rival, ann, has committed.")
 }
 
@@ -29,6 +29,6 @@ test "a client that's behind too is let go as soon as it closes, since it can't 
   var server = server_in_mid_script()
   server.set_held(ann, true)
   server.handle(:closed(ann, :reset))
-  expect server.inboxes.is_empty()
+  expect server.sessions.is_empty()
   expect server.greet_newcomer().contains("Your rival, ann, is away.")
 }
