@@ -3,10 +3,10 @@
 import codec
 import conns { Conns }
 import net
-import rate_limit { Bucket, BucketLimit }
 import tasks
 import ./inbox { Inbox, Input }
 import ./lobby { ClientId, Output, max_visitors }
+import ./pacer { RequestPacer }
 import ./room { Event, Room }
 
 const max_unread_replies = 1 << 20  // in bytes
@@ -15,10 +15,6 @@ const max_unread_replies = 1 << 20  // in bytes
 // that's done between two waits. Once its share is spent, each client still gets a short turn.
 const round_work = max_unread_replies  // so that a quiet server doesn't split up a script
 const min_turn_work = 16 << 10
-
-// A rival can make requests faster than anyone reads. Slowing their news only once a client is
-// behind would be too late, since a slow reader with a full socket looks like one who has stopped.
-const request_pace = BucketLimit { n: 1, per: 100ms, burst: 1000 }
 
 const max_closing = 64
 const goodbye_timeout = 2s
@@ -38,8 +34,7 @@ type Session {
   is_deferred: Bool = false,  // until the next round
   // How many more bytes of replies may be thrown away, once the client can't be reached.
   discard_allowance: Size = max_unread_replies,
-  request_allowance: Bucket,
-  untold_request: Text? = none,
+  requests: RequestPacer,
 }
 
 fn Session.is_paused(self) -> Bool { @is_held or @is_deferred }
@@ -82,8 +77,8 @@ fn Server.wait(edit self, listener: net.ConnId) {
 
   timeout = if @sessions.any((_, session) => session.is_deferred) {
     0s
-  } else if @sessions.any((_, session) => session.untold_request is not none) {
-    request_pace.per
+  } else if @sessions.any((_, session) => session.requests.has_untold()) {
+    pacer.interval
   } else {
     limits.idle_timeout / 4
   }
@@ -140,7 +135,7 @@ fn Server.accept(edit self, take socket: net.Conn) {
   @accepted_count +%= 1  // An id only has to differ from those in use, which `add` checks.
   client = ClientId(@accepted_count)
   if not @connections.add(client, take socket) { return }
-  @sessions[client] = Session { request_allowance: Bucket.full(request_pace, Clock.monotonic()) }
+  @sessions[client] = Session { requests: RequestPacer.new() }
   @tell_room(client, :connect)
 }
 
@@ -183,7 +178,7 @@ fn Server.deliver(edit self) {
     match output {
       :say(client, text) => @send(client, text)
       :request(client, text) => {
-        if edit @sessions.get(client) is some(session) { session.untold_request = text }
+        if edit @sessions.get(client) is some(session) { session.requests.put(text) }
         @tell_request_if_due(client)
       }
       :hang_up(client) => @hang_up(client)
@@ -192,16 +187,13 @@ fn Server.deliver(edit self) {
 }
 
 fn Server.tell_request_if_due(edit self, client: ClientId) {
-  if edit @sessions.get(client) is some(session)
-      and session.untold_request is not none
-      and session.request_allowance.try_take(request_pace, Clock.monotonic()) is :allowed {
-    @tell_request(client)
-  }
+  edit session = @sessions.get(client) else return
+  if session.requests.take_if_due() is some(text) { @write(client, text) }
 }
 
 fn Server.tell_request(edit self, client: ClientId) {
   edit session = @sessions.get(client) else return
-  if session.untold_request.take() is some(text) { @write(client, text) }
+  if session.requests.take_now() is some(text) { @write(client, text) }
 }
 
 // A request is told before whatever came after it, even if that's sooner than it's due.

@@ -5,7 +5,7 @@ const ann = ClientId(1)
 // Ann's script gets more replies than fit in one turn, and ends with a commit.
 fn server_in_mid_script() -> Server {
   var server = Server { room: Room.new(:made_up, 1) }
-  server.sessions[ann] = Session { request_allowance: Bucket.full(request_pace, Clock.monotonic()) }
+  server.sessions[ann] = Session { requests: RequestPacer.new() }
   server.handle(:data(ann, "join ann\n{"help\n".repeat(100)}commit\n".into_bytes()))
   expect server.sessions.get(ann)?.is_deferred == true
   server
