@@ -1,5 +1,9 @@
 // The event loop. It owns every socket, passes whole lines to the room, and sends what the room
 // says.
+//
+// No client can hold up the others (rule 11), because its commands wait while it's behind in
+// reading, and while other busy clients have their turns. One that has hung up is never behind, so
+// it's stopped once enough of its replies have been thrown away.
 import codec
 import conns { Conns }
 import net
@@ -9,18 +13,24 @@ import ./lobby { ClientId, Output, max_visitors }
 import ./pacer { RequestPacer }
 import ./room { Event, Room }
 
-const max_unread_replies = 1 << 20  // in bytes
+// A client is behind once this many bytes wait for it. News still comes then, up to the second
+// limit.
+const max_unread = 1 << 20
+const max_unread_while_behind = 2 << 20
+
+// A script whose sender has hung up is carried out for this many bytes of replies.
+const max_discarded = 1 << 20
 
 // Work is measured in bytes of replies, since no slow command has a very short one. A round is all
 // that's done between two waits. Once its share is spent, each client still gets a short turn.
-const round_work = max_unread_replies  // so that a quiet server doesn't split up a script
+const round_work = 1 << 20  // so that a quiet server doesn't split up a script
 const min_turn_work = 16 << 10
 
 const max_closing = 64
 const goodbye_timeout = 2s
 
 const limits = conns.Limits {
-  max_unsent_bytes: max_unread_replies,
+  max_unsent_bytes: max_unread,
   // Both planners, the visitors and the closing connections always leave room for a new client.
   max_connections: 2 + max_visitors + max_closing + 1,
   idle_timeout: 1h,  // A planner may think for a long time.
@@ -30,14 +40,18 @@ const limits = conns.Limits {
 // What the server keeps for one client.
 type Session {
   inbox: Inbox = Inbox.new(),
-  is_held: Bool = false,      // until the client has read its replies
-  is_deferred: Bool = false,  // until the next round
-  // How many more bytes of replies may be thrown away, once the client can't be reached.
-  discard_allowance: Size = max_unread_replies,
   requests: RequestPacer,
+  is_behind: Bool = false,
+  is_waiting_for_turn: Bool = false,
+  discard_allowance: Size = max_discarded,
 }
 
-fn Session.is_paused(self) -> Bool { @is_held or @is_deferred }
+fn Session.new() -> Session { Session { requests: RequestPacer.new() } }
+
+fn Session.is_paused(self) -> Bool { @is_behind or @is_waiting_for_turn }
+
+// What pauses a client's commands, or ends a pause. It can be paused for both reasons at once.
+type FlowChange = fell_behind | caught_up | used_turn | got_turn
 
 type Server {
   room: Room,
@@ -67,15 +81,9 @@ pub fn serve(listener: net.ConnId, take room: Room) {
   tasks.uncanceled(goodbye_timeout, () => server.say_goodbye())
 }
 
-// Silence mustn't close the connection of a planner who's waiting for the reveal. All connections
-// share one idle timeout, but a pause starts it again, so this does that well before it runs out.
 fn Server.wait(edit self, listener: net.ConnId) {
-  if @room.waiting_client() is some(client) and @sessions.get(client) is some(session) {
-    @connections.pause(client, true)
-    @connections.pause(client, session.is_paused())
-  }
-
-  timeout = if @sessions.any((_, session) => session.is_deferred) {
+  @keep_committed_planner_connected()
+  timeout = if @sessions.any((_, session) => session.is_waiting_for_turn) {
     0s
   } else if @sessions.any((_, session) => session.requests.has_untold()) {
     pacer.interval
@@ -86,12 +94,21 @@ fn Server.wait(edit self, listener: net.ConnId) {
   tasks.limit_waits(timeout, () => @connections.wait_and_accept([listener]))
 }
 
+// Silence mustn't close the connection of a planner who's waiting for the reveal. All connections
+// share one idle timeout, but a pause starts it again, and no wait lasts nearly that long.
+fn Server.keep_committed_planner_connected(edit self) {
+  if @room.waiting_client() is some(client) and @sessions.get(client) is some(session) {
+    @connections.pause(client, true)
+    @connections.pause(client, session.is_paused())
+  }
+}
+
 fn Server.start_round(edit self) {
   @work_left = round_work
   for client in @sessions.keys() {
     @tell_request_if_due(client)
-    if @sessions.get(client)?.is_deferred == true {
-      @set_deferred(client, false)
+    if @sessions.get(client)?.is_waiting_for_turn == true {
+      @change_flow(client, :got_turn)
       @give_turn(client)
     }
 
@@ -111,7 +128,7 @@ fn Server.handle(edit self, take event: conns.Event<ClientId>) {
       @give_turn(client)
     }
     :writable(client) => {
-      @set_held(client, false)
+      @change_flow(client, :caught_up)
       @give_turn(client)
     }
     :closed(client, _) => {
@@ -119,8 +136,8 @@ fn Server.handle(edit self, take event: conns.Event<ClientId>) {
       // a client that's only waiting for its turn would drop the rest of its script. One that's
       // behind too would never be resumed, since no :writable can follow.
       if edit @sessions.get(client) is some(session)
-          and session.is_deferred
-          and not session.is_held {
+          and session.is_waiting_for_turn
+          and not session.is_behind {
         session.inbox.finish()
       } else {
         @hang_up(client)
@@ -135,9 +152,11 @@ fn Server.accept(edit self, take socket: net.Conn) {
   @accepted_count +%= 1  // An id only has to differ from those in use, which `add` checks.
   client = ClientId(@accepted_count)
   if not @connections.add(client, take socket) { return }
-  @sessions[client] = Session { requests: RequestPacer.new() }
+  @sessions[client] = Session.new()
   @tell_room(client, :connect)
 }
+
+// Taking turns
 
 // Answers the client until it has to wait for something.
 fn Server.give_turn(edit self, client: ClientId) {
@@ -145,12 +164,28 @@ fn Server.give_turn(edit self, client: ClientId) {
 
   // Any line can end the connection, and then the lines after it are dropped.
   while edit @sessions.get(client) is some(session) and not session.is_paused() {
-    if @work_left == 0 { return @set_deferred(client, true) }
+    if @work_left == 0 { return @change_flow(client, :used_turn) }
     input = session.inbox.next() else return
     @answer(client, input)
     @deliver()
   }
 }
+
+fn Server.change_flow(edit self, client: ClientId, change: FlowChange) {
+  edit session = @sessions.get(client) else return
+  match change {
+    :fell_behind => session.is_behind = true
+    :caught_up => session.is_behind = false
+    :used_turn => session.is_waiting_for_turn = true
+    :got_turn => session.is_waiting_for_turn = false
+  }
+
+  @connections.pause(client, session.is_paused())
+  limit = if session.is_behind { max_unread_while_behind } else { max_unread }
+  @connections.set_max_unsent(client, limit)
+}
+
+// Answering
 
 fn Server.answer(edit self, client: ClientId, input: Input) {
   match input {
@@ -168,6 +203,7 @@ fn Server.answer(edit self, client: ClientId, input: Input) {
   }
 }
 
+// Its outputs only join a queue, since this is also called while others are being carried out.
 fn Server.tell_room(edit self, client: ClientId, event: Event) {
   outputs = @room.handle(client, event, Clock.monotonic(), () => codec.hex(Random.bytes(16)))
   for output in take outputs { @undelivered.push_back(output) }
@@ -210,7 +246,7 @@ fn Server.write(edit self, client: ClientId, text: Str) {
     :closed => @discard(client, line)
     :full => {
       // Nothing is written between waits, so even a fast reader can get this far behind.
-      @set_held(client, true)
+      @change_flow(client, :fell_behind)
       if @connections.send(client, line) is :full {
         Log.line("dropped a client that wasn't reading its replies")
         @connections.abort(client)
@@ -220,27 +256,14 @@ fn Server.write(edit self, client: ClientId, text: Str) {
   }
 }
 
-// A script is carried out even if its sender has hung up. But such a client is never held, since no
-// replies wait for it, so this is all that limits the work that it can leave behind.
+// This is all that limits the work that a client who has hung up can leave to be done.
 fn Server.discard(edit self, client: ClientId, line: Str) {
   edit session = @sessions.get(client) else return
   if line.size > session.discard_allowance { return @hang_up(client) }
   session.discard_allowance -= line.size
 }
 
-// A held client's commands wait, and it has extra room for the replies and news that are still due.
-fn Server.set_held(edit self, client: ClientId, is_held: Bool) {
-  edit session = @sessions.get(client) else return
-  session.is_held = is_held
-  @connections.pause(client, session.is_paused())
-  @connections.set_max_unsent(client, max_unread_replies * if is_held { 2 } else { 1 })
-}
-
-fn Server.set_deferred(edit self, client: ClientId, is_deferred: Bool) {
-  edit session = @sessions.get(client) else return
-  session.is_deferred = is_deferred
-  @connections.pause(client, session.is_paused())
-}
+// Closing
 
 fn Server.hang_up(edit self, client: ClientId) {
   if @sessions.swap_remove(client) is none { return }

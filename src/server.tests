@@ -5,9 +5,9 @@ const ann = ClientId(1)
 // Ann's script gets more replies than fit in one turn, and ends with a commit.
 fn server_in_mid_script() -> Server {
   var server = Server { room: Room.new(:made_up, 1) }
-  server.sessions[ann] = Session { requests: RequestPacer.new() }
+  server.sessions[ann] = Session.new()
   server.handle(:data(ann, "join ann\n{"help\n".repeat(100)}commit\n".into_bytes()))
-  expect server.sessions.get(ann)?.is_deferred == true
+  expect server.sessions.get(ann)?.is_waiting_for_turn == true
   server
 }
 
@@ -27,7 +27,7 @@ test "a script is finished, though its connection closes while it waits for its 
 
 test "a client that's behind too is let go as soon as it closes, since it can't catch up" {
   var server = server_in_mid_script()
-  server.set_held(ann, true)
+  server.change_flow(ann, :fell_behind)
   server.handle(:closed(ann, :reset))
   expect server.sessions.is_empty()
   expect server.greet_newcomer().contains("Your rival, ann, is away.")
