@@ -61,7 +61,7 @@ type Server {
   // Connections that the room is done with, but that may still be reading its last words, oldest
   // first.
   closing: List<ClientId> = [],
-  undelivered: Deque<Output> = Deque(),
+  outputs: Deque<Output> = Deque(),  // what the room has asked for, and is still to be done
   accepted_count: Int = 0,
   work_left: Size = 0,
 }
@@ -106,13 +106,13 @@ fn Server.keep_committed_planner_connected(edit self) {
 fn Server.start_round(edit self) {
   @work_left = round_work
   for client in @sessions.keys() {
-    @tell_request_if_due(client)
+    @flush_request_if_due(client)
     if @sessions.get(client)?.is_waiting_for_turn == true {
       @change_flow(client, :got_turn)
       @give_turn(client)
     }
 
-    @deliver()
+    @carry_out_outputs()
   }
 }
 
@@ -145,7 +145,7 @@ fn Server.handle(edit self, take event: conns.Event<ClientId>) {
     }
   }
 
-  @deliver()
+  @carry_out_outputs()
 }
 
 fn Server.accept(edit self, take socket: net.Conn) {
@@ -167,7 +167,7 @@ fn Server.give_turn(edit self, client: ClientId) {
     if @work_left == 0 { return @change_flow(client, :used_turn) }
     input = session.inbox.next() else return
     @answer(client, input)
-    @deliver()
+    @carry_out_outputs()
   }
 }
 
@@ -190,14 +190,14 @@ fn Server.change_flow(edit self, client: ClientId, change: FlowChange) {
 fn Server.answer(edit self, client: ClientId, input: Input) {
   match input {
     :line(line) => if Event.of_line(line) is some(event) { @tell_room(client, event) }
-    :no_newline => @send(client, "error: your last line had no newline, so it was ignored")
+    :no_newline => @say(client, "error: your last line had no newline, so it was ignored")
     :too_long => {
-      @send(client, "error: that line is too long")
+      @say(client, "error: that line is too long")
       @hang_up(client)
     }
     :http => @hang_up(client)
     :end => {
-      @tell_request(client)
+      @flush_request(client)
       @hang_up(client)
     }
   }
@@ -205,40 +205,43 @@ fn Server.answer(edit self, client: ClientId, input: Input) {
 
 // Its outputs only join a queue, since this is also called while others are being carried out.
 fn Server.tell_room(edit self, client: ClientId, event: Event) {
-  outputs = @room.handle(client, event, Clock.monotonic(), () => codec.hex(Random.bytes(16)))
-  for output in take outputs { @undelivered.push_back(output) }
+  answer = @room.handle(client, event, Clock.monotonic(), () => codec.hex(Random.bytes(16)))
+  for output in take answer { @outputs.push_back(output) }
 }
 
-fn Server.deliver(edit self) {
-  while @undelivered.pop_front() is some(output) {
+fn Server.carry_out_outputs(edit self) {
+  while @outputs.pop_front() is some(output) {
     match output {
-      :say(client, text) => @send(client, text)
+      :say(client, text) => @say(client, text)
       :request(client, text) => {
         if edit @sessions.get(client) is some(session) { session.requests.put(text) }
-        @tell_request_if_due(client)
+        @flush_request_if_due(client)
       }
       :hang_up(client) => @hang_up(client)
     }
   }
 }
 
-fn Server.tell_request_if_due(edit self, client: ClientId) {
+// Sending
+
+// Sends any text but the news of a request. If such news is untold, it goes first, due or not.
+fn Server.say(edit self, client: ClientId, text: Str) {
+  @flush_request(client)
+  @queue_line(client, text)
+}
+
+fn Server.flush_request_if_due(edit self, client: ClientId) {
   edit session = @sessions.get(client) else return
-  if session.requests.take_if_due() is some(text) { @write(client, text) }
+  if session.requests.take_if_due() is some(text) { @queue_line(client, text) }
 }
 
-fn Server.tell_request(edit self, client: ClientId) {
+fn Server.flush_request(edit self, client: ClientId) {
   edit session = @sessions.get(client) else return
-  if session.requests.take_now() is some(text) { @write(client, text) }
+  if session.requests.take_now() is some(text) { @queue_line(client, text) }
 }
 
-// A request is told before whatever came after it, even if that's sooner than it's due.
-fn Server.send(edit self, client: ClientId, text: Str) {
-  @tell_request(client)
-  @write(client, text)
-}
-
-fn Server.write(edit self, client: ClientId, text: Str) {
+// Every text ends up here, where it counts as work, and toward what the client has left unread.
+fn Server.queue_line(edit self, client: ClientId, text: Str) {
   line = "{text}\n"
   @work_left = max(@work_left - line.size, 0)
   match @connections.send(client, line) {
@@ -281,7 +284,7 @@ fn Server.close(edit self, client: ClientId) {
 
 fn Server.say_goodbye(edit self) {
   for client in @sessions.keys() {
-    @send(client, "* the server is shutting down")
+    @say(client, "* the server is shutting down")
     @connections.close(client)
   }
 
