@@ -43,6 +43,18 @@ pub fn Duel.is_revealed(self) -> Bool { @sides[0].is_committed and @sides[1].is_
 // Whether this seat has a committed plan that's waiting for the reveal.
 pub fn Duel.is_waiting(self, seat: Seat) -> Bool { @has_committed(seat) and not @is_revealed() }
 
+// Who has committed, which is all that the lobby is told of a duel.
+pub type Phase = nobody_committed | only_committed(Seat) | revealed
+
+pub fn Duel.phase(self) -> Phase {
+  match (@has_committed(:first), @has_committed(:second)) {
+    (false, false) => :nobody_committed
+    (true, false) => :only_committed(:first)
+    (false, true) => :only_committed(:second)
+    (true, true) => :revealed
+  }
+}
+
 // Claims can read either plan.
 pub spec fn Duel.plan_at(self, seat: Seat) -> Plan { @side(seat).open() }
 

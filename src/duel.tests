@@ -15,6 +15,16 @@ test "each planner sees only their own plan until both have committed" {
     and theirs.pairings == plan_of(day, [[4, 5]]).pairings
 }
 
+test "the phase says who has committed" {
+  seat = each(Seat.all)
+  var duel = Duel.new(small_day())
+  expect duel.phase() == :nobody_committed
+  duel.commit(seat)
+  expect duel.phase() == :only_committed(seat)
+  duel.commit(seat.rival())
+  expect duel.phase() == :revealed
+}
+
 test "a plan with a draft can't be committed, and a committed plan can't be changed" {
   var duel = Duel.new(small_day())
   duel.apply(:first, 2, adding([1]))

@@ -2,7 +2,7 @@
 // the duel, so nothing here can depend on a plan.
 import sha256
 import ./command { Name }
-import ./duel { Seat }
+import ./duel { Phase, Seat }
 import ./timetable { DayNumber }
 
 const seat_hold_minutes = 10
@@ -42,7 +42,7 @@ pub type Lobby {
     @has_same_holder(old self, :first) and @has_same_holder(old self, :second)
   }
   // Only these change a request.
-  claim every pub method except [vacate, request_day, ask_early, drop_request, announce_day] {
+  claim every pub method except [vacate, answer_again, answer_day, announce_day] {
     @request_at(:first) == (old self).request_at(:first)
       and @request_at(:second) == (old self).request_at(:second)
   }
@@ -224,27 +224,19 @@ pub fn Lobby.vacated(take self, seat: Seat, is_revealed: Bool) -> Lobby {
   self
 }
 
-pub fn Lobby.describe_day(
-  self,
-  seat: Seat,
-  day_number: Int,
-  leg_count: Int,
-  has_committed: Bool,
-  has_rival_committed: Bool,
-) -> Text {
-  if has_committed and has_rival_committed {
-    return "Day {day_number} is over. Type result or again."
-  }
+pub fn Lobby.describe_day(self, seat: Seat, day: DayNumber, leg_count: Int, phase: Phase) -> Text {
+  if phase is :revealed { return "Day {day} is over. Type result or again." }
 
   rival = match @occupant(seat.rival()) {
     none => "You have no rival yet."
-    some(planner) if has_rival_committed => "Your rival, {planner.name}, has committed."
+    some(planner) if phase == :only_committed(seat.rival()) =>
+      "Your rival, {planner.name}, has committed."
     some(planner) if planner.client() is none => "Your rival, {planner.name}, is away."
     some(planner) => "Your rival is {planner.name}."
   }
 
-  next = if has_committed { "You have committed." } else { "Type legs to start." }
-  "Day {day_number} has {leg_count.with_noun("leg", "legs")}. {rival} {next}"
+  next = if phase == :only_committed(seat) { "You have committed." } else { "Type legs to start." }
+  "Day {day} has {leg_count.with_noun("leg", "legs")}. {rival} {next}"
 }
 
 // After the reveal
@@ -278,75 +270,85 @@ pub fn Lobby.lone_request(self) -> DayNumber? {
   @request_at(:first) else @request_at(:second)
 }
 
-// Which command a request was made with.
-pub type Wording = again | day
+// What the room has to do about a request. If the day is kept, the planner has been told why.
+pub type Decision = start_day | keep_day
 
-// Returns true if nobody else has to ask. Otherwise the request replaces any earlier one.
-pub fn Lobby.request_day(edit self, seat: Seat, day: DayNumber, wording: Wording) -> Bool {
+pub fn Lobby.answer_again(edit self, seat: Seat, next_day: DayNumber, phase: Phase) -> Decision {
   require @is_taken(seat)
 
-  if @agrees_to(seat.rival(), day) { return true }
+  if phase is :revealed { return @request_day(seat, next_day, :again) }
+  @tell(seat, "error: this day isn't over yet")
+  :keep_day
+}
+
+pub fn Lobby.answer_day(
+  edit self,
+  seat: Seat,
+  day: DayNumber,
+  current_day: DayNumber,
+  phase: Phase,
+) -> Decision {
+  require @is_taken(seat), @is_taken(seat.rival()) or phase != :only_committed(seat.rival())
+
+  // A new day would discard a committed plan, which has to be revealed.
+  until_reveal = "so the day can't change until the reveal"
+  if day == current_day and phase is not :revealed {
+    @drop_request(seat)
+    @tell(seat, "You're staying on day {day}.")
+  } else if phase == :only_committed(seat) {
+    @tell(seat, "error: your plan is committed, {until_reveal}")
+  } else if phase == :only_committed(seat.rival()) and @agrees_to(seat.rival(), day) {
+    @tell(seat, "error: {@name(seat.rival())} has committed, {until_reveal}")
+  } else {
+    return @request_day(seat, day, :day)
+  }
+
+  :keep_day
+}
+
+// Claims use this, since they can't call `answer_day`.
+pub fn Lobby.answered_day(
+  take self,
+  seat: Seat,
+  day: DayNumber,
+  current_day: DayNumber,
+  phase: Phase,
+) -> (Lobby, Decision) {
+  require @is_taken(seat), @is_taken(seat.rival()) or phase != :only_committed(seat.rival())
+
+  decision = @answer_day(seat, day, current_day, phase)
+  (self, decision)
+}
+
+// Which command a request was made with.
+type Wording = again | day
+
+// The day starts if nobody else has to ask. Otherwise the request replaces any earlier one.
+fn Lobby.request_day(edit self, seat: Seat, day: DayNumber, wording: Wording) -> Decision {
+  require @is_taken(seat)
+
+  if @agrees_to(seat.rival(), day) { return :start_day }
 
   had_asked = replace(edit @planner(seat).requested_day, day) == day
   title: Text = if wording is :again { "The next day" } else { "Day {day}" }
   words: Text = if wording is :again { "again" } else { "day {day}" }
   @tell(seat, "{title} starts when {@name(seat.rival())} types {words}.")
   if not had_asked and @client_at(seat.rival()) is some(rival) {
-    @outputs.push(:request(rival, "* {@name(seat)} wants to play {words}"))
+    @outputs.push(:request(rival, request_news(@name(seat), words)))
   }
 
-  false
+  :keep_day
 }
 
 // This is for a planner who comes back, and may have missed the news.
 pub fn Lobby.tell_rival_request(edit self, seat: Seat) {
   day = @request_at(seat.rival()) else return
-  @tell(seat, "* {@name(seat.rival())} wants to play day {day}")
+  @tell(seat, request_news(@name(seat.rival()), "day {day}"))
 }
 
-// Answers a `day` that comes before the reveal. Returns true if the day is to start.
-pub fn Lobby.ask_early(
-  edit self,
-  seat: Seat,
-  day: DayNumber,
-  current_day: DayNumber,
-  has_committed: Bool,
-  has_rival_committed: Bool,
-) -> Bool {
-  require @is_taken(seat), @is_taken(seat.rival()) or not has_rival_committed
+fn request_news(asker: Name, words: Str) -> Text { "* {asker} wants to play {words}" }
 
-  // A new day would discard a committed plan, which has to be revealed.
-  until_reveal = "so the day can't change until the reveal"
-  if day == current_day {
-    @drop_request(seat)
-    @tell(seat, "You're staying on day {day}.")
-  } else if has_committed {
-    @tell(seat, "error: your plan is committed, {until_reveal}")
-  } else if has_rival_committed and @agrees_to(seat.rival(), day) {
-    @tell(seat, "error: {@name(seat.rival())} has committed, {until_reveal}")
-  } else {
-    return @request_day(seat, day, :day)
-  }
-
-  false
-}
-
-// Claims use this, since they can't call `ask_early`.
-pub fn Lobby.asked_early(
-  take self,
-  seat: Seat,
-  day: DayNumber,
-  current_day: DayNumber,
-  has_committed: Bool,
-  has_rival_committed: Bool,
-) -> (Lobby, Bool) {
-  require @is_taken(seat), @is_taken(seat.rival()) or not has_rival_committed
-
-  does_start = @ask_early(seat, day, current_day, has_committed, has_rival_committed)
-  (self, does_start)
-}
-
-pub fn Lobby.drop_request(edit self, seat: Seat) {
+fn Lobby.drop_request(edit self, seat: Seat) {
   if @is_taken(seat) { @planner(seat).requested_day = none }
 }
 
@@ -357,8 +359,8 @@ pub fn Lobby.announce_day(edit self, day: DayNumber, leg_count: Int) {
 
   @drop_request(:first)
   @drop_request(:second)
-  @tell(:first, @describe_day(:first, day, leg_count, false, false))
-  @tell(:second, @describe_day(:second, day, leg_count, false, false))
+  @tell(:first, @describe_day(:first, day, leg_count, :nobody_committed))
+  @tell(:second, @describe_day(:second, day, leg_count, :nobody_committed))
 }
 
 // Claims use this, since they can't call `announce_day`.

@@ -5,7 +5,7 @@ part proofs/days, proofs/results, proofs/seats, proofs/secrecy
 import ./command { Command, Move, Name, ParseError }
 import ./duel { Duel, Seat }
 import ./help
-import ./lobby { ClientId, Lobby, Output }
+import ./lobby { ClientId, Decision, Lobby, Output }
 import ./plan { Plan, is_all_legal }
 import ./play
 import ./schedule { Schedule }
@@ -251,9 +251,8 @@ fn Room.ask_for_next_day(edit self, seat: Seat) {
 
   claim @keeps_planner(old self, :first) and @keeps_planner(old self, :second)
 
-  if not @duel.is_revealed() { return @lobby.tell(seat, "error: this day isn't over yet") }
   day = @next_day()
-  if @lobby.request_day(seat, day, :again) { @start_day(day) }
+  if @lobby.answer_again(seat, day, @duel.phase()) is :start_day { @start_day(day) }
 }
 
 fn Room.ask_for_day(edit self, seat: Seat, digits: Str) {
@@ -278,8 +277,8 @@ fn Room.ask_for_day(edit self, seat: Seat, digits: Str) {
     == if @has_new_day(old self) { none } else { (old @lobby).request_at(seat.rival()) }
   claim @keeps_planner(old self, :first) and @keeps_planner(old self, :second)
   claim if not (old @duel).is_revealed() and @schedule.find(digits) is some(day) {
-    (answered, does_start) = (old self).answer(seat, day)
-    if does_start {
+    (answered, decision) = (old self).answer(seat, day)
+    if decision is :start_day {
       @day_number == day
         and identical(@duel, Duel.new(@schedule.day(day)))
         and identical(@lobby, answered.announced(day, @duel.day.legs.size()))
@@ -293,19 +292,7 @@ fn Room.ask_for_day(edit self, seat: Seat, digits: Str) {
     return @lobby.tell(seat, "error: there is no day {digits}, since the last is day {last}")
   }
 
-  does_start = if @duel.is_revealed() {
-    @lobby.request_day(seat, day, :day)
-  } else {
-    @lobby.ask_early(
-      seat,
-      day,
-      @day_number,
-      @duel.has_committed(seat),
-      @duel.has_committed(seat.rival()),
-    )
-  }
-
-  if does_start { @start_day(day) }
+  if @lobby.answer_day(seat, day, @day_number, @duel.phase()) is :start_day { @start_day(day) }
 }
 
 // After the reveal, a planner may have been waiting only for a rival who has now left.
@@ -337,11 +324,5 @@ fn Room.start_day(edit self, day: DayNumber) {
 }
 
 fn Room.situation(self, seat: Seat) -> Text {
-  @lobby.describe_day(
-    seat,
-    @day_number,
-    @duel.day.legs.size(),
-    @duel.has_committed(seat),
-    @duel.has_committed(seat.rival()),
-  )
+  @lobby.describe_day(seat, @day_number, @duel.day.legs.size(), @duel.phase())
 }

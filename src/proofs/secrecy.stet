@@ -20,14 +20,8 @@ spec fn Room.freed_lobby(self, now: MonotonicTime) -> Lobby {
 }
 
 // What the lobby makes of a `day` before the reveal. That reads neither plan.
-spec fn Room.answer(self, seat: Seat, day: DayNumber) -> (Lobby, Bool) {
-  @lobby.asked_early(
-    seat,
-    day,
-    @day_number,
-    @duel.has_committed(seat),
-    @duel.has_committed(seat.rival()),
-  )
+spec fn Room.answer(self, seat: Seat, day: DayNumber) -> (Lobby, Decision) {
+  @lobby.answered_day(seat, day, @day_number, @duel.phase())
 }
 
 // Two rooms that differ only in one plan, which isn't revealed, and a client that's about to act.
