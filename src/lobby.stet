@@ -108,46 +108,6 @@ pub fn Lobby.name(self, seat: Seat) -> Name {
   @planner(seat).name
 }
 
-// Whether this is the connection of the planner at this seat.
-pub spec fn Lobby.seats(self, client: ClientId, seat: Seat) -> Bool {
-  @planners[Int(seat)] is some(planner) and planner.presence == :connected(client)
-}
-
-pub spec fn Lobby.is_away_since(self, seat: Seat, since: MonotonicTime) -> Bool {
-  @planners[Int(seat)]?.presence == :away(since)
-}
-
-// Whether the seat is open, or its planner has been away for ten minutes.
-pub spec fn Lobby.is_free(self, seat: Seat, now: MonotonicTime) -> Bool {
-  planner = @planners[Int(seat)] else return true
-  planner.presence is :away(since) and now - since >= 10m
-}
-
-pub spec fn Lobby.has_same_holder(self, other: Lobby, seat: Seat) -> Bool {
-  @key_at(seat) == other.key_at(seat)
-    and @name_at(seat) == other.name_at(seat)
-    and @planners[Int(seat)]?.presence == other.planners[Int(seat)]?.presence
-}
-
-pub spec fn Lobby.has_newcomer(self, seat: Seat, client: ClientId, name: Str, key: Str) -> Bool {
-  @seats(client, seat)
-    and @name_at(seat) == name
-    and @key_at(seat) == key
-    and @result_at(seat) is none
-}
-
-// Whether all that has changed is that this seat's planner is sent one more text.
-pub spec fn Lobby.has_only_told(self, before: Lobby, seat: Seat) -> Bool {
-  identical((@planners, @visitors), (before.planners, before.visitors))
-    and @outputs.size == before.outputs.size + 1
-    and @outputs[before.outputs.size] is :say(receiver, _)
-    and @seats(receiver, seat)
-}
-
-pub spec fn Lobby.name_at(self, seat: Seat) -> Text? { @planners[Int(seat)]?.name }
-pub spec fn Lobby.key_at(self, seat: Seat) -> Text? { @planners[Int(seat)]?.key }
-pub spec fn Lobby.result_at(self, seat: Seat) -> Text? { @planners[Int(seat)]?.last_result }
-
 pub fn Lobby.client_at(self, seat: Seat) -> ClientId? { @occupant(seat)?.client() }
 
 pub fn Lobby.seat_of(self, client: ClientId) -> Seat? {
@@ -216,12 +176,6 @@ pub fn Lobby.vacate(edit self, seat: Seat, is_revealed: Bool) {
   planner = @planners[Int(seat)].take() else return
   if not is_revealed { @drop_request(seat.rival()) }
   @tell(seat.rival(), "* {planner.name} has left, and the seat is open")
-}
-
-// Claims use this, since they can't call `vacate`.
-pub fn Lobby.vacated(take self, seat: Seat, is_revealed: Bool) -> Lobby {
-  @vacate(seat, is_revealed)
-  self
 }
 
 pub fn Lobby.describe_day(self, seat: Seat, day: DayNumber, leg_count: Int, phase: Phase) -> Text {
@@ -306,20 +260,6 @@ pub fn Lobby.answer_day(
   :keep_day
 }
 
-// Claims use this, since they can't call `answer_day`.
-pub fn Lobby.answered_day(
-  take self,
-  seat: Seat,
-  day: DayNumber,
-  current_day: DayNumber,
-  phase: Phase,
-) -> (Lobby, Decision) {
-  require @is_taken(seat), @is_taken(seat.rival()) or phase != :only_committed(seat.rival())
-
-  decision = @answer_day(seat, day, current_day, phase)
-  (self, decision)
-}
-
 // Which command a request was made with.
 type Wording = again | day
 
@@ -363,12 +303,6 @@ pub fn Lobby.announce_day(edit self, day: DayNumber, leg_count: Int) {
   @tell(:second, @describe_day(:second, day, leg_count, :nobody_committed))
 }
 
-// Claims use this, since they can't call `announce_day`.
-pub fn Lobby.announced(take self, day: DayNumber, leg_count: Int) -> Lobby {
-  @announce_day(day, leg_count)
-  self
-}
-
 // Output
 
 pub fn Lobby.say(edit self, client: ClientId, text: Str) { @outputs.push(:say(client, text)) }
@@ -383,3 +317,45 @@ pub fn Lobby.dismiss(edit self, client: ClientId, last_words: Str) {
 }
 
 pub fn Lobby.take_outputs(edit self) -> List<Output> { replace(edit @outputs, []) }
+
+// Terms for claims
+
+// Whether this is the connection of the planner at this seat.
+pub spec fn Lobby.seats(self, client: ClientId, seat: Seat) -> Bool {
+  @planners[Int(seat)] is some(planner) and planner.presence == :connected(client)
+}
+
+pub spec fn Lobby.is_away_since(self, seat: Seat, since: MonotonicTime) -> Bool {
+  @planners[Int(seat)]?.presence == :away(since)
+}
+
+// Whether the seat is open, or its planner has been away for ten minutes.
+pub spec fn Lobby.is_free(self, seat: Seat, now: MonotonicTime) -> Bool {
+  planner = @planners[Int(seat)] else return true
+  planner.presence is :away(since) and now - since >= 10m
+}
+
+pub spec fn Lobby.has_same_holder(self, other: Lobby, seat: Seat) -> Bool {
+  @key_at(seat) == other.key_at(seat)
+    and @name_at(seat) == other.name_at(seat)
+    and @planners[Int(seat)]?.presence == other.planners[Int(seat)]?.presence
+}
+
+pub spec fn Lobby.has_newcomer(self, seat: Seat, client: ClientId, name: Str, key: Str) -> Bool {
+  @seats(client, seat)
+    and @name_at(seat) == name
+    and @key_at(seat) == key
+    and @result_at(seat) is none
+}
+
+// Whether all that has changed is that this seat's planner is sent one more text.
+pub spec fn Lobby.has_only_told(self, before: Lobby, seat: Seat) -> Bool {
+  identical((@planners, @visitors), (before.planners, before.visitors))
+    and @outputs.size == before.outputs.size + 1
+    and @outputs[before.outputs.size] is :say(receiver, _)
+    and @seats(receiver, seat)
+}
+
+pub spec fn Lobby.name_at(self, seat: Seat) -> Text? { @planners[Int(seat)]?.name }
+pub spec fn Lobby.key_at(self, seat: Seat) -> Text? { @planners[Int(seat)]?.key }
+pub spec fn Lobby.result_at(self, seat: Seat) -> Text? { @planners[Int(seat)]?.last_result }

@@ -1,9 +1,9 @@
 // The room where the duel is played. It joins the lobby to the duel, and answers each client's
 // lines. It knows nothing of sockets, and is given the time and its random keys.
-part proofs/days, proofs/results, proofs/seats, proofs/secrecy
+part proofs/days, proofs/results, proofs/seats, proofs/secrecy, proofs/terms
 
 import ./command { Command, Move, Name, ParseError }
-import ./duel { Duel, Seat }
+import ./duel { Duel, Phase, Seat }
 import ./help
 import ./lobby { ClientId, Decision, Lobby, Output }
 import ./plan { Plan, is_all_legal }
@@ -188,7 +188,7 @@ fn Room.has_lapsed(self, seat: Seat, now: MonotonicTime) -> Bool {
 fn Room.vacate(edit self, seat: Seat) {
   claim not @lobby.is_taken(seat) and @keeps_planner(old self, seat.rival())
   claim if not (old @duel).is_revealed() {
-    identical(@lobby, (old @lobby).vacated(seat, is_revealed: false))
+    identical(@lobby, vacated(old @lobby, seat))
       and (@lobby.request_at(seat.rival()) is none or not (old @lobby).is_taken(seat))
       and @day_number == old @day_number
       and @duel.has_same_side(old @duel, seat.rival())
@@ -277,13 +277,13 @@ fn Room.ask_for_day(edit self, seat: Seat, digits: Str) {
     == if @has_new_day(old self) { none } else { (old @lobby).request_at(seat.rival()) }
   claim @keeps_planner(old self, :first) and @keeps_planner(old self, :second)
   claim if not (old @duel).is_revealed() and @schedule.find(digits) is some(day) {
-    (answered, decision) = (old self).answer(seat, day)
+    (lobby, decision) = (old self).answer(seat, day)
     if decision is :start_day {
       @day_number == day
         and identical(@duel, Duel.new(@schedule.day(day)))
-        and identical(@lobby, answered.announced(day, @duel.day.legs.size()))
+        and identical(@lobby, announced(lobby, day, @duel.day.legs.size()))
     } else {
-      not @has_new_day(old self) and identical(@lobby, answered)
+      not @has_new_day(old self) and identical(@lobby, lobby)
     }
   }
 
@@ -316,7 +316,7 @@ fn Room.start_day(edit self, day: DayNumber) {
   claim @keeps_planner(old self, :first) and @keeps_planner(old self, :second)
   claim every each: Seat { @duel.is_blank(each) and @lobby.request_at(each) is none }
   claim identical(@duel, Duel.new(@schedule.day(day)))
-  claim identical(@lobby, (old @lobby).announced(day, @duel.day.legs.size()))
+  claim identical(@lobby, announced(old @lobby, day, @duel.day.legs.size()))
 
   @day_number = day
   @duel = Duel.new(@schedule.day(day))

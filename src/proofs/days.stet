@@ -2,39 +2,6 @@
 // event, and its claims say what can come of that.
 part of room
 
-spec fn Room.last_day(self) -> Int {
-  if @schedule is :own(days) { days.size } else { 9999 }
-}
-
-spec fn Room.day_after(self) -> Int {
-  if @day_number == @last_day() { 1 } else { @day_number + 1 }
-}
-
-// After a reveal, the new day may have the same number.
-spec fn Room.has_new_day(self, before: Room) -> Bool {
-  @day_number != before.day_number or (before.duel.is_revealed() and not @duel.is_revealed())
-}
-
-// Whether the planner at this seat is asking for the day, by this event or else by an earlier one.
-spec fn Room.asks_for(self, day: Int, seat: Seat, client: ClientId, event: Event) -> Bool {
-  match event {
-    :command(:day(digits)) if @lobby.seats(client, seat) => digits.to_int() == day
-    :command(:again) if @lobby.seats(client, seat) => @duel.is_revealed() and day == @day_after()
-    else => @lobby.request_at(seat) is some(requested) and requested == day
-  }
-}
-
-// Whether a `join` has added no request, and has ended each one that it should.
-spec fn Room.keeps_only_live_requests(self, before: Room, now: MonotonicTime) -> Bool {
-  every seat: Seat {
-    @lobby.request_at(seat) is none
-      or (@lobby.request_at(seat) == before.lobby.request_at(seat)
-        and not @has_new_day(before)
-        and not before.is_free(seat, now)
-        and not before.has_lapsed(seat.rival(), now))
-  }
-}
-
 // Rules 1 and 9. Nothing changes the schedule, and a day gives way only to one that was asked for,
 // or to the next one when a newcomer joins after the reveal.
 pub fn a_day_changes_only_as_asked(
@@ -66,7 +33,28 @@ pub fn a_day_changes_only_as_asked(
   _ = room.handle(client, event, now, () => key)
 }
 
-proof fn the_next_day_wraps(room: Room) { claim room.next_day() == room.day_after() }
+// A finished duel stays up until a newcomer sits down, or everyone who's left has asked for the
+// day that starts.
+pub fn nobody_is_rushed_to_the_next_day(
+  edit room: Room,
+  seat: Seat,
+  client: ClientId,
+  event: Event,
+  now: MonotonicTime,
+  key: Str,
+) {
+  proved require room.is_idle(), room.duel.is_revealed()
+  spec before = old room
+  claim room.duel.is_revealed()
+    or not room.lobby.is_taken(seat)
+    or before.asks_for(room.day_number, seat, client, event)
+    or (event is :command(:join(_))
+      and not (before.lobby.seats(client, :first) or before.lobby.seats(client, :second))
+      and (room.lobby.seats(client, :first) or room.lobby.seats(client, :second)))
+
+  proof the_next_day_wraps(room)
+  _ = room.handle(client, event, now, () => key)
+}
 
 // Rule 9 relies on the requests that are kept. Each is its planner's own, and none outlasts its
 // day, or a rival who leaves before the reveal.
@@ -193,3 +181,5 @@ pub fn the_rules_shown_are_those_of_both_plans(
 
   room.handle(client, :command(:rules), now, () => key)
 }
+
+proof fn the_next_day_wraps(room: Room) { claim room.next_day() == room.day_after() }

@@ -2,47 +2,6 @@
 // functions. Each just handles an event, and its claims say what can come of that.
 part of room
 
-spec fn Room.awaits_reveal(self, seat: Seat) -> Bool {
-  @duel.has_committed(seat) and not @duel.has_committed(seat.rival())
-}
-
-// Whether the seat is open, or its planner has been away for ten minutes and has no committed plan
-// that's waiting for the reveal.
-spec fn Room.is_free(self, seat: Seat, now: MonotonicTime) -> Bool {
-  @lobby.is_free(seat, now) and not @awaits_reveal(seat)
-}
-
-// Whether the planner quits, or the seat is free when somebody tries to join.
-spec fn Room.gives_up(
-  self,
-  seat: Seat,
-  client: ClientId,
-  event: Event,
-  now: MonotonicTime,
-) -> Bool {
-  (event is :command(:quit) and @lobby.seats(client, seat))
-    or (event is :command(:join(_)) and @is_free(seat, now))
-}
-
-// Whether the seat has the same planner as before, with the same key, connection and last result.
-spec fn Room.keeps_planner(self, before: Room, seat: Seat) -> Bool {
-  @lobby.has_same_holder(before.lobby, seat)
-    and @lobby.result_at(seat) == before.lobby.result_at(seat)
-}
-
-spec fn Room.discards_only_lapsed_plans(self, before: Room, now: MonotonicTime) -> Bool {
-  @day_number == before.day_number
-    and identical(@duel.day, before.duel.day)
-    and not @duel.is_revealed()
-    and every seat: Seat {
-      if before.has_lapsed(seat, now) {
-        @duel.is_blank(seat) and identical(@duel.plan_at(seat), Plan.new(before.duel.day))
-      } else {
-        @duel.has_same_side(before.duel, seat)
-      }
-    }
-}
-
 // No client can keep the room busy forever.
 pub fn every_event_ends(
   edit room: Room,

@@ -6,24 +6,6 @@
 // outputs in both, and keeps them alike until the reveal.
 part of room
 
-spec fn Room.differs_only_in_plan(self, other: Room, secret: Seat) -> Bool {
-  identical(@schedule, other.schedule)
-    and @day_number == other.day_number
-    and identical(@lobby, other.lobby)
-    and @duel.looks_the_same(other.duel, secret.rival())
-}
-
-// The lobby once its lapsed seats are freed, before the reveal. That reads neither plan.
-spec fn Room.freed_lobby(self, now: MonotonicTime) -> Lobby {
-  halfway = if @has_lapsed(:first, now) { @lobby.vacated(:first, false) } else { @lobby }
-  if @has_lapsed(:second, now) { halfway.vacated(:second, false) } else { halfway }
-}
-
-// What the lobby makes of a `day` before the reveal. That reads neither plan.
-spec fn Room.answer(self, seat: Seat, day: DayNumber) -> (Lobby, Decision) {
-  @lobby.answered_day(seat, day, @day_number, @duel.phase())
-}
-
 // Two rooms that differ only in one plan, which isn't revealed, and a client that's about to act.
 pub type Trial {
   one: Room,
