@@ -96,10 +96,7 @@ fn Room.obey(
     (:help, _) => @lobby.say(client, help.commands)
     (:rules, _) => @lobby.say(client, help.rules(@duel.day.rules))
     (:join(name), none) => @join(client, name, now, new_key())
-    (:resume(key), none) => if @lobby.resume(client, key) is some(seat) {
-      @lobby.tell(seat, @situation(seat))
-      @lobby.tell_rival_request(seat)
-    }
+    (:resume(key), none) => @resume(client, key)
     (:join(_) | :resume(_), some(_)) => @lobby.say(client, "error: you already have a seat")
     (:play(move), some(seat)) => @play(seat, move)
     (:result, some(seat)) => @lobby.show_result(seat)
@@ -107,14 +104,7 @@ fn Room.obey(
     (:day(digits), some(seat)) => @ask_for_day(seat, digits)
     (:play(_) | :result | :again | :day(_), none) =>
       @lobby.say(client, "error: you need a seat first. Type join NAME")
-    (:quit, seat) => {
-      if seat is some(taken) {
-        @vacate(taken)
-        @grant_lone_request()
-      }
-
-      @lobby.dismiss(client, "Goodbye.")
-    }
+    (:quit, _) => @quit(client)
   }
 }
 
@@ -152,6 +142,23 @@ fn Room.join(edit self, client: ClientId, name: Name, now: MonotonicTime, key: S
 
   // A newcomer has no part in a duel that's over.
   if @duel.is_revealed() { @start_day(@next_day()) } else { @lobby.tell(seat, @situation(seat)) }
+}
+
+fn Room.resume(edit self, client: ClientId, key: Str) {
+  proved require not @lobby.seats(client, :first) and not @lobby.seats(client, :second)
+
+  seat = @lobby.resume(client, key) else return
+  @lobby.tell(seat, @situation(seat))
+  @lobby.tell_rival_request(seat)
+}
+
+fn Room.quit(edit self, client: ClientId) {
+  if @lobby.seat_of(client) is some(seat) {
+    @vacate(seat)
+    @grant_lone_request()
+  }
+
+  @lobby.dismiss(client, "Goodbye.")
 }
 
 fn Room.free_lapsed_seats(edit self, now: MonotonicTime) {
