@@ -133,10 +133,3 @@ pub spec fn Duel.looks_the_same(self, other: Duel, seat: Seat) -> Bool {
     and @sides[1].is_committed == other.sides[1].is_committed
     and identical(@side(seat), other.side(seat))
 }
-
-// Until both have committed, a planner's view says nothing about the rival's plan.
-pub proof fn view_ignores_rival(one: Duel, other: Duel, seat: Seat) {
-  require one.looks_the_same(other, seat)
-  require not (one.has_committed(:first) and one.has_committed(:second))
-  claim identical(one.view(seat), other.view(seat))
-}

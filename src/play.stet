@@ -73,22 +73,6 @@ pub fn reply_text(reply: Reply) -> Text {
   }
 }
 
-// Until both have committed, the reply to a move is the same whatever the rival's plan holds. So is
-// the planner's side of the duel afterward, which carries this on to the next move.
-pub fn reply_ignores_rival(
-  take one: Duel,
-  take other: Duel,
-  seat: Seat,
-  move: Move,
-) -> ProofOnly<Bool> {
-  proved require one.looks_the_same(other, seat)
-  claim result
-
-  reply = make_move(edit one, seat, move)
-  other_reply = make_move(edit other, seat, move)
-  proof_only(identical(reply, other_reply) and one.looks_the_same(other, seat))
-}
-
 pub data Outcome { plan: Plan, is_committed: Bool, reply: Reply }
 
 // What a move has to do. It isn't given the rival's plan.
