@@ -15,7 +15,7 @@ pub type Command =
   | quit
   | play(Move)
 
-// A command that needs a seat.
+// A command that reads, edits or commits the planner's own plan.
 pub type Move = show_legs | show_plan | change(Letter, Change) | commit
 
 pub type ParseError = unknown_command | usage(Text)

@@ -62,7 +62,7 @@ pub fn reply_text(reply: Reply) -> Text {
   claim if reply is :pairing(plan, letter) { screens.starts_with_verdict(result, plan, letter) }
 
   match reply {
-    :legs(plan) => screens.timetable(plan)
+    :legs(plan) => screens.legs_report(plan)
     :whole_plan(plan) => screens.plan_report(plan)
     :pairing(plan, letter) => screens.pairing_report(plan, letter)
     :committed => "Your plan is committed."

@@ -41,7 +41,7 @@ pub fn base_names(bases: Bases) -> Text {
 
 // Lists the day's legs, each with the plan's pairings that use it, and then those that no
 // accepted pairing can hold.
-pub fn timetable(plan: Plan) -> Text {
+pub fn legs_report(plan: Plan) -> Text {
   legs = plan.day.legs
   bases = plan.day.rules.bases
   bases_are = if bases.size == 1 { "base is" } else { "bases are" }

@@ -1,7 +1,7 @@
 import ./day { Rules }
 import ./samples { leg, plan_of, rules_at, small_day, usual_rules }
 
-expect timetable(plan_of(small_day(), [[4, 5], [-4, 6]])) == """
+expect legs_report(plan_of(small_day(), [[4, 5], [-4, 6]])) == """
   6 legs. The crew bases are ORD and ATL.
      1  ORD 06:00 - STL 07:00
      2  STL 07:29 - ORD 08:29
@@ -12,7 +12,7 @@ expect timetable(plan_of(small_day(), [[4, 5], [-4, 6]])) == """
   Out of reach: 2
   """
 
-fn heading_at(bases: [Str]) -> Text { timetable(Plan.new(small_day(rules_at(bases)))).lines()[0] }
+fn heading_at(bases: [Str]) -> Text { legs_report(Plan.new(small_day(rules_at(bases)))).lines()[0] }
 
 expect heading_at(["ORD"]) == "6 legs. The crew base is ORD."
 expect heading_at(["SLC", "DEN", "PHX"]) == "6 legs. The crew bases are SLC, DEN and PHX."

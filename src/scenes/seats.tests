@@ -13,7 +13,7 @@ with scenarios
 test "two planners get the same legs, and a third client gets no seat" {
   with_server(() => {
     _ = seat_both()
-    legs = "{screens.timetable(Plan.new(flight_day(1)))}\n"
+    legs = "{screens.legs_report(Plan.new(flight_day(1)))}\n"
     expect send("ann", "legs\n") == legs
     expect send("bo", "legs\n") == legs
     expect legs.ends_with("\nOut of reach: 14 16 17\n")
