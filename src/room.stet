@@ -1,5 +1,8 @@
 // The room where the duel is played. It joins the lobby to the duel, and answers each client's
 // lines. It knows nothing of sockets, and is given the time and its random keys.
+//
+// The rules in NOTES.md are proved of `handle`, in proofs/. The claims here are steps toward those
+// proofs, and each names the rule that it serves. Their terms are defined in proofs/terms.stet.
 part proofs/days, proofs/results, proofs/seats, proofs/secrecy, proofs/terms
 
 import ./command { Command, Move, Name, ParseError }
@@ -27,9 +30,10 @@ pub type Room { schedule: Schedule, day_number: DayNumber, duel: Duel, lobby: Lo
   claim every seat: Seat {
     if @lobby.request_at(seat) is some(day) { day <= @schedule.day_count() }
   }
-  // The duel has the legs and the rules that the schedule gives its day.
+  // Rule 1. The duel has the legs and the rules that the schedule gives its day.
   claim if @schedule is :own(days) { identical(@duel.day, days[@day_number - 1]) }
-  // Until the reveal, an open seat has no plan for a newcomer to read, and hasn't committed.
+  // Rule 6. Until the reveal, an open seat has no plan for a newcomer to read, and hasn't
+  // committed.
   claim @duel.is_revealed() or @lobby.is_taken(:first) or @duel.is_blank(:first)
   claim @duel.is_revealed() or @lobby.is_taken(:second) or @duel.is_blank(:second)
 
@@ -55,18 +59,7 @@ pub fn Room.handle(
 ) -> List<Output> uses nothing {
   proved require @is_idle()
   claim @is_idle()
-
-  // A move that doesn't commit is answered only to its sender, and changes only the sender's plan.
-  claim every seat: Seat {
-    if event is :command(:play(_))
-        and (old @lobby).seats(client, seat)
-        and @duel.has_committed(seat) == (old self).duel.has_committed(seat) {
-      result.size == 1
-        and result[0] is :say(receiver, _)
-        and receiver == client
-        and @differs_only_in_plan(old self, seat)
-    }
-  }
+  claim @keeps_a_move_private(old self, client, event, result)  // rule 3
 
   match event {
     :connect => @lobby.connect(client)
@@ -86,11 +79,7 @@ fn Room.obey(
   now: MonotonicTime,
   new_key: fn() -> Text,
 ) {
-  claim every seat: Seat {
-    order is :resume(_)
-      or (old self).gives_up(seat, client, :command(order), now)
-      or @lobby.has_same_holder(old @lobby, seat)
-  }
+  claim order is :resume(_) or @keeps_holders(old self, client, :command(order), now)  // rule 6
 
   match (order, @lobby.seat_of(client)) {
     (:help, _) => @lobby.say(client, help.commands)
@@ -112,29 +101,20 @@ fn Room.obey(
 
 // The connection of the planner who has committed and is waiting for the reveal, if there is one.
 pub fn Room.waiting_client(self) -> ClientId? {
-  claim every client: ClientId {
-    (result == client)
-      == ((@awaits_reveal(:first) and @lobby.seats(client, :first))
-        or (@awaits_reveal(:second) and @lobby.seats(client, :second)))
-  }
+  // The server relies on this, to keep just that connection open through any silence.
+  claim every client: ClientId { (result == client) == @has_waiting_client(client) }
 
   @lobby.client_at(try Seat.all.first_where(seat => @duel.is_waiting(seat)))
 }
 
 fn Room.join(edit self, client: ClientId, name: Name, now: MonotonicTime, key: Str) {
   proved require not @lobby.seats(client, :first) and not @lobby.seats(client, :second)
-  claim (old self).is_free(:first, now) or @keeps_planner(old self, :first)
-  claim (old self).is_free(:second, now) or @keeps_planner(old self, :second)
-  claim if @has_new_day(old self) { @duel.is_blank(:first) and @duel.is_blank(:second) }
-  claim @keeps_only_live_requests(old self, now)
-  claim if not (old @duel).is_revealed() { @discards_only_lapsed_plans(old self, now) }
-  claim if @has_new_day(old self)
-      and not @lobby.seats(client, :first)
-      and not @lobby.seats(client, :second) {
-    every each: Seat {
-      not @lobby.is_taken(each) or (old @lobby).request_at(each) == @day_number
-    }
-  }
+  claim @keeps_held_seats(old self, now)                     // rules 6 and 10
+  claim @seats_only_a_newcomer(old self, client, name, key)  // rule 6
+  claim if @has_new_day(old self) { @has_blank_plans() }     // rule 6
+  claim @discards_only_lapsed_plans(old self, now)           // rules 3 and 4
+  claim @keeps_only_live_requests(old self, now)             // rule 9
+  claim @changes_day_as_a_join_may(old self, client)         // rule 9
 
   // A seat's hold only matters once somebody wants to sit down, so it needs no timer.
   @free_lapsed_seats(now)
@@ -162,25 +142,11 @@ fn Room.quit(edit self, client: ClientId) {
 }
 
 fn Room.free_lapsed_seats(edit self, now: MonotonicTime) {
-  claim every seat: Seat {
-    if (old self).is_free(seat, now) {
-      not @lobby.is_taken(seat)
-    } else {
-      @keeps_planner(old self, seat)
-    }
-  }
-
-  claim @keeps_only_live_requests(old self, now)
-  claim if not (old @duel).is_revealed() {
-    @discards_only_lapsed_plans(old self, now) and identical(@lobby, (old self).freed_lobby(now))
-  }
-
-  claim if (old @duel).is_revealed() and not identical(@duel, old @duel) {
-    every seat: Seat {
-      @duel.is_blank(seat)
-        and (not @lobby.is_taken(seat) or (old @lobby).request_at(seat) == @day_number)
-    }
-  }
+  claim @has_only_held_seats(old self, now)         // rules 6 and 10
+  claim @discards_only_lapsed_plans(old self, now)  // rules 3 and 4
+  claim @has_freed_lobby(old self, now)             // rule 3
+  claim @keeps_only_live_requests(old self, now)    // rule 9
+  claim @ends_reveal_only_as_asked(old self)        // rule 9
 
   if @has_lapsed(:first, now) { @vacate(:first) }
   if @has_lapsed(:second, now) { @vacate(:second) }
@@ -193,20 +159,10 @@ fn Room.has_lapsed(self, seat: Seat, now: MonotonicTime) -> Bool {
 }
 
 fn Room.vacate(edit self, seat: Seat) {
-  claim not @lobby.is_taken(seat) and @keeps_planner(old self, seat.rival())
-  claim if not (old @duel).is_revealed() {
-    identical(@lobby, vacated(old @lobby, seat))
-      and (@lobby.request_at(seat.rival()) is none or not (old @lobby).is_taken(seat))
-      and @day_number == old @day_number
-      and @duel.has_same_side(old @duel, seat.rival())
-      and identical(@duel.plan_at(seat), Plan.new(@duel.day))
-      and not @duel.has_committed(seat)
-  }
-
-  claim if (old @duel).is_revealed() {
-    identical(@duel, old @duel)
-      and @lobby.request_at(seat.rival()) == (old @lobby).request_at(seat.rival())
-  }
+  claim not @lobby.is_taken(seat) and @keeps_planner(old self, seat.rival())  // rule 6
+  claim @discards_only_the_plan_at(old self, seat)                            // rule 4
+  claim @has_vacated_lobby(old self, seat)                                    // rule 3
+  claim @settles_rival_request(old self, seat)                                // rule 9
 
   @duel.vacate(seat)
   @lobby.vacate(seat, @duel.is_revealed())
@@ -216,12 +172,9 @@ fn Room.vacate(edit self, seat: Seat) {
 
 fn Room.play(edit self, seat: Seat, move: Move) {
   require @lobby.is_taken(seat)
-  claim every each: Seat { @lobby.request_at(each) == (old @lobby).request_at(each) }
-  claim not @has_new_day(old self) and @duel.has_same_side(old @duel, seat.rival())
-  claim if @lobby.client_at(seat) is not none
-      and @duel.has_committed(seat) == (old @duel).has_committed(seat) {
-    @lobby.has_only_told(old @lobby, seat) and @duel.looks_the_same(old @duel, seat.rival())
-  }
+  claim @duel.has_same_side(old @duel, seat.rival())              // rule 4
+  claim @tells_only_the_mover(old self, seat)                     // rule 3
+  claim @keeps_requests(old self) and not @has_new_day(old self)  // rule 9
 
   had_committed = @duel.has_committed(seat)
   @lobby.tell(seat, play.respond(edit @duel, seat, move))
@@ -235,13 +188,8 @@ fn Room.play(edit self, seat: Seat, move: Move) {
 // Sends the planner both plans and their scores, if the duel is revealed.
 fn Room.announce_result(edit self, seat: Seat) {
   proved require not @duel.is_revealed() or (@lobby.is_taken(:first) and @lobby.is_taken(:second))
-  claim identical(@duel, old @duel)
-  claim if not @duel.is_revealed() { identical(self, old self) }
-  claim if @duel.is_revealed() { @has_verdict(seat) }
-  claim (old @lobby).outputs.is_prefix_of(@lobby.outputs)
-  claim @lobby.result_at(seat.rival()) == (old @lobby).result_at(seat.rival())
-  claim every each: Seat { @lobby.has_same_holder(old @lobby, each) }
-  claim every each: Seat { @lobby.request_at(each) == (old @lobby).request_at(each) }
+  claim if @duel.is_revealed() { @has_verdict(seat) } else { identical(self, old self) }  // rule 5
+  claim @only_adds_a_result(old self, seat)  // rules 4, 5, 6 and 9
 
   :revealed(mine, theirs) = @duel.view(seat) else return
   board = scoreboard.render(@lobby.name(seat), mine, @lobby.name(seat.rival()), theirs)
@@ -252,11 +200,8 @@ fn Room.announce_result(edit self, seat: Seat) {
 
 fn Room.ask_for_next_day(edit self, seat: Seat) {
   require @lobby.is_taken(seat)
-  claim if @has_new_day(old self) {
-    @day_number == (old self).day_after() and (old @lobby).agrees_to(seat.rival(), @day_number)
-  }
-
-  claim @keeps_planner(old self, :first) and @keeps_planner(old self, :second)
+  claim @starts_only_an_agreed_next_day(old self, seat)  // rule 9
+  claim @keeps_both_planners(old self)                   // rule 10
 
   day = @next_day()
   if @lobby.answer_again(seat, day, @duel.phase()) is :start_day { @start_day(day) }
@@ -264,35 +209,10 @@ fn Room.ask_for_next_day(edit self, seat: Seat) {
 
 fn Room.ask_for_day(edit self, seat: Seat, digits: Str) {
   require @lobby.is_taken(seat)
-  claim if @has_new_day(old self) {
-    digits.to_int() == @day_number
-      and (old @lobby).agrees_to(seat.rival(), @day_number)
-      and every each: Seat {
-        @duel.is_blank(each)
-          and @lobby.request_at(each) is none
-          and not (old self).awaits_reveal(each)
-      }
-  } else {
-    identical(@duel, old @duel)
-  }
-
-  claim if @lobby.request_at(seat) is some(day) {
-    (old @lobby).request_at(seat) == day or digits.to_int() == day
-  }
-
-  claim @lobby.request_at(seat.rival())
-    == if @has_new_day(old self) { none } else { (old @lobby).request_at(seat.rival()) }
-  claim @keeps_planner(old self, :first) and @keeps_planner(old self, :second)
-  claim if not (old @duel).is_revealed() and @schedule.find(digits) is some(day) {
-    (lobby, decision) = (old self).answer(seat, day)
-    if decision is :start_day {
-      @day_number == day
-        and identical(@duel, Duel.new(@schedule.day(day)))
-        and identical(@lobby, announced(lobby, day, @duel.day.legs.size()))
-    } else {
-      not @has_new_day(old self) and identical(@lobby, lobby)
-    }
-  }
+  claim @starts_only_an_agreed_day(old self, seat, digits)  // rules 4 and 9
+  claim @makes_only_this_request(old self, seat, digits)    // rule 9
+  claim @keeps_both_planners(old self)                      // rule 10
+  claim @does_as_the_lobby_says(old self, seat, digits)     // rule 3
 
   day = @schedule.find(digits) else {
     last = @schedule.day_count()
@@ -304,13 +224,8 @@ fn Room.ask_for_day(edit self, seat: Seat, digits: Str) {
 
 // After the reveal, a planner may have been waiting only for a rival who has now left.
 fn Room.grant_lone_request(edit self) {
-  claim if (old @duel).is_revealed() and (old @lobby).lone_request() is some(day) {
-    @day_number == day and not @duel.is_revealed()
-  } else {
-    identical(self, old self)
-  }
-
-  claim @keeps_planner(old self, :first) and @keeps_planner(old self, :second)
+  claim @grants_just_a_lone_request(old self)  // rule 9
+  claim @keeps_both_planners(old self)         // rule 10
 
   if @duel.is_revealed() and @lobby.lone_request() is some(day) { @start_day(day) }
 }
@@ -319,11 +234,9 @@ fn Room.next_day(self) -> DayNumber { @day_number % @schedule.day_count() + 1 }
 
 fn Room.start_day(edit self, day: DayNumber) {
   proved require day <= @schedule.day_count()
-  claim @day_number == day and not @duel.is_revealed()
-  claim @keeps_planner(old self, :first) and @keeps_planner(old self, :second)
-  claim every each: Seat { @duel.is_blank(each) and @lobby.request_at(each) is none }
-  claim identical(@duel, Duel.new(@schedule.day(day)))
-  claim identical(@lobby, announced(old @lobby, day, @duel.day.legs.size()))
+  claim @is_at_start_of(day)                 // rules 1 and 9
+  claim @keeps_both_planners(old self)       // rule 10
+  claim @has_announced_lobby(old self, day)  // rule 3
 
   @day_number = day
   @duel = Duel.new(@schedule.day(day))
