@@ -139,6 +139,38 @@ test "the legs out of reach are those that trying every pairing leaves" (
   }
 }
 
+// Whether `pairing` can be finished, and the legs that are left all flown, at no cost.
+fn can_cover(legs: [Leg], rules: Rules, pairing: [Int], left: [Int]) -> Bool {
+  if is_accepted(legs, pairing, rules)
+      and penalty(legs, [copy pairing], rules) == 100 * (legs.size - pairing.size) {
+    // The earliest leg that's left has to start a pairing.
+    if left.is_empty() or can_cover(legs, rules, [left[0]], left[1..]) { return true }
+  }
+
+  last = leg_of(legs, pairing[pairing.size - 1])
+  left.any(
+    next => leg_of(legs, next).from == last.to
+      and leg_of(legs, next).departs >= last.arrives
+      and can_cover(legs, rules, pairing + [next], left.filter(each => each != next))
+  )
+}
+
+fn has_perfect_plan(day: Day) -> Bool {
+  // Pairings are round trips, so as many legs have to land at each airport as leave it.
+  legs = day.legs.values
+  legs.all(leg => legs.count(each => each.to == leg.to) == legs.count(each => each.from == leg.to))
+    and can_cover(legs, day.rules, [1], List.filled_by(legs.size - 1, at => at + 2))
+}
+
+test "no made-up day has a perfect plan" {
+  for number in 1..=timetable.day_count { expect not has_perfect_plan(flight_day(number)) }
+
+  // The search does find one where there is one.
+  day = flight_day(1)
+  trips = [1, 3, 9, 4, 10, 18][..].map(number => leg_of(day.legs.values, number))
+  expect has_perfect_plan(Day.new(trips, day.rules))
+}
+
 // Returns up to 26 accepted pairings, of so few kinds that many crews share a leg.
 fn crowded_pairings(edit rng: Rng, legs: [Leg]) -> List<List<Int>> {
   kinds = List
