@@ -1,21 +1,20 @@
 # Pairing Duel
 
-A game for two airline crew planners, played over TCP with a line client. Both get the same day's
-flight legs, and each secretly chains them into pairings. When both have committed, the server shows
-the plans side by side, and the lower penalty wins. Equal penalties are a draw.
+Pairing Duel lets two airline crew planners practice against each other, over TCP with a line client such
+as `nc`. Both get the same day's flight legs, and each secretly chains them into pairings, which are round
+trips from a crew base. When both have committed, the server shows the plans side by side, and charges
+penalty points for uncovered legs, deadheads and breaches of the duty limits. The lower penalty wins, and
+equal penalties are a draw.
 
-## Running it
+## Playing a duel
+
+Build the server, and start it on made-up day 1:
 
     stet build
     tmp/main --listen 127.0.0.1:9000 --day 1
 
-`--day` picks one of 9,999 made-up days, and without it the day is random. To play
-[your own schedule](#your-own-schedule), add `--schedule FILE`. A server hosts one duel at a time, and
-saves nothing. Anyone who can reach the port can take a free seat, and the connection isn't encrypted,
-so run it on a network that you trust.
-
-Each planner connects, as with `nc 127.0.0.1 9000`, and types commands. You can start planning before a
-rival joins. This is a short game on day 1:
+In a second terminal, Ann connects with `nc 127.0.0.1 9000`, and types these lines. She doesn't have to wait
+for a rival.
 
     join ann
     legs
@@ -24,6 +23,50 @@ rival joins. This is a short game on day 1:
     add B 4 10 18
     plan
     commit
+
+`join` gives her a seat and a key, and `legs` lists the day's 23 legs. Her pairing A is only a draft at first,
+because leg 9 doesn't leave from where leg 1 lands. It's accepted once she moves leg 3 to second place.
+
+In a third terminal, Bo connects in the same way. His second crew rides leg 1 as passengers, which is a deadhead.
+
+    join bo
+    add A 2 7 13
+    add B d1 3 9
+    commit
+
+Now that both have committed, each is sent both plans. Ann sees this:
+
+    * bo has joined
+    * bo has committed
+    == ann =============================    == bo ==============================
+
+    Pairing A                               Pairing A
+       1  ORD 05:15 - BNA 06:45                2  ATL 06:15 - PIT 08:00
+       3  BNA 07:30 - CLT 08:45                7  PIT 08:55 - CLT 10:20
+       9  CLT 09:25 - ORD 11:20               13  CLT 10:50 - ATL 11:55
+    Pairing B                               Pairing B
+       4  ATL 07:35 - DTW 09:25               d1  ORD 05:15 - BNA 06:45
+      10  DTW 10:00 - STL 11:35                3  BNA 07:30 - CLT 08:45
+      18  STL 12:30 - ATL 14:05                9  CLT 09:25 - ORD 11:20
+
+    Uncovered legs                          Uncovered legs
+       2 5 6 7 8 11 12 13 14 15                1 4 5 6 8 10 11 12 14 15
+       16 17 19 20 21 22 23                    16 17 18 19 20 21 22 23
+
+    Uncovered  17 x 100 =  1700             Uncovered  18 x 100 =  1800
+    Deadheads   0 x  30 =     0             Deadheads   1 x  30 =    30
+    Breaches    0 x  70 =     0             Breaches    0 x  70 =     0
+    Penalty                1700             Penalty                1830
+
+    ann wins, with 1700 penalty points to 1830.
+    Type again to play the next day.
+
+Ctrl-C stops the server. `--day` picks one of 9,999 made-up days, and without it the day is random. To play
+[your own schedule](#your-own-schedule), add `--schedule FILE`. A server hosts one duel at a time, and
+saves nothing. Anyone who can reach the port can take a free seat, and the connection isn't encrypted,
+so run it on a network that you trust.
+
+## Commands
 
 | Command | What it does |
 |-|-|
@@ -47,15 +90,17 @@ carried out in order, until its unread replies pass 1 MiB. The rest of it may th
 last line with a newline too. Without one it may have been cut short, so it isn't carried out, and unless it's
 blank you're told `error: your last line had no newline, so it was ignored` before the connection closes.
 
+## Going away and coming back
+
 You can commit and go home. From your commit until the reveal, silence doesn't close your connection,
 and your seat, name, key and plan are kept however long you're away, unless you `quit` or the server is
 stopped. Whoever has the other seat, now or later, plays against that plan. Come back with `resume KEY`,
 and type `result`.
 
 At any other time, an hour of silence closes your connection, and once you've been away for 10 minutes,
-the next `join` by anyone frees your seat. Those minutes count from the end of your connection, even if
-that was before the reveal. So an abandoned plan blocks its seat only until somebody commits against it.
-When your seat is freed, your key and your result go with it.
+the next `join` from any client with no seat frees yours. Those minutes count from the end of your connection,
+even if that was before the reveal. So an abandoned plan blocks its seat only until somebody commits against
+it. When your seat is freed, your key and your result go with it.
 
 ## Picking the day
 
@@ -91,7 +136,8 @@ Duty runs from the first departure to the last arrival. A leg marked `d` is duty
 doesn't cover the leg.
 
 `rules` shows the day's bases, turn and limits. On a made-up day, the bases are ORD and ATL, a turn takes
-30 minutes, and the limits are 9 hours on duty, 6 hours flying and 4 legs flown. Most have no perfect plan.
+30 minutes, and the limits are 9 hours on duty, 6 hours flying and 4 legs flown. No made-up day has a
+perfect plan, so every plan for one costs some points.
 
 A leg is **out of reach** if no accepted pairing can hold it, even with breaches. `legs` ends with a line
 such as `Out of reach: 1 4` if the day has any. They still cost 100 each, and can still go in drafts.
@@ -144,92 +190,69 @@ If anything is wrong, the server exits with status 2 before it listens, and says
 
     error: spring.txt, line 11: a leg must land later than it leaves. A time after midnight needs +1
 
+## Limits to know about
+
+- A command applies to the day that's running when it arrives, even `commit`. If your rival agrees to your
+  `day` just before you commit, you commit an empty plan for the new day.
+- After 10 minutes away, your own `join` discards your uncommitted plan, so use `resume`.
+- A rival who never comes back blocks `day` until a `join` from another connection frees the seat.
+- A rival who resumes and drops thousands of times a second can cut you off, if you read slowly.
+- A byte-order mark or telnet's negotiation spoils the first command, so you have to send it again.
+- A schedule can need more than the 26 pairings that a plan has, and you get no warning.
+- When two schedules are joined into one file, the second's opening settings fall in the first's last day.
+- In a schedule, a comment runs past a bare CR, and a row that starts with `#N/A` is a comment. The legs
+  there are skipped.
+
 ## What's proved, and what's only tested
 
-The proofs are about the *room*, which is given each client's commands and says what to send to whom.
-Except that the server never panics, they don't cover the sockets, or reading a command or a schedule.
-They hold for any bases, turn and limits, but only while the server runs, and they say nothing of how long
-a reply takes. The claims about the room as a whole are in src/proofs/.
+As a planner, you can rely on these things, which are proved:
 
-Below, you *lose your seat* if you `quit`, or if a client with no seat sends `join` once you've been away
-for 10 minutes. No `join` does that while your committed plan is waiting for the reveal.
+- **Your plan is secret.** Until you have both committed, nothing that's said to anyone else depends on what
+  your plan holds, or on which edits you made. Your rival does learn when you commit. Timing isn't secret, so
+  a reply's delay can hint at your plan's size, and a drop for silence shows that you were idle.
+- **Your seat is yours.** Nobody gets it without your key, unless you quit, or somebody sends `join` when
+  you've been away for 10 minutes and have no committed plan waiting. A newcomer finds no plan and no result.
+- **Only you can edit your plan.** Before you commit, it's discarded only if you lose your seat, or a day that
+  you asked for starts. An edit changes only the pairing that it names, and is refused only if a leg or a
+  position that it names isn't there. A refused edit changes nothing.
+- **The plan that you commit is the one that's revealed,** however long that takes, unless you quit. After the
+  reveal, neither plan changes until a new day starts.
+- **Pairings are judged by the rules above.** The reply to an edit calls a pairing accepted exactly when it
+  meets them, and you can commit exactly when all of yours do. You both have the same legs, bases, turn and
+  limits, and the legs that are found to be out of reach are exactly those that no accepted pairing can hold.
+- **The verdict is right.** Each uncovered leg counts once, however many pairings you built, and deadheads and
+  breaches are counted and priced as above. The result that's kept for you ends with both penalties, and
+  names the planner with the lower one, or a draw.
+- **You aren't rushed to another day.** Before the reveal, one starts only if every seated planner has asked
+  for it and neither has committed. A finished duel stays until a newcomer joins, or everyone who's still
+  seated has asked for the day that starts. Only you can make your request, and your `day` starts the day,
+  is kept, withdraws a request or is refused just as described above. When `resume` gets you your seat, its
+  reply ends with any request of your rival's.
+- **A new day costs you only your plan.** You keep your seat, your key and your last result, unless the same
+  `quit` or `join` loses you the seat.
+- **The server never panics,** whatever clients send or a schedule holds. It can still run out of memory.
 
-Proved, of days:
-- A duel on your own schedule has exactly the legs, bases, turn and limits that were read for its day.
-  Numbering the legs drops, adds and alters none, and keeps ties in order. Reading the file is only tested.
-- Before its reveal, a day gives way only to one that every seated planner is asking for, and only if
-  neither has committed. After the reveal, it gives way only to one that everyone who's still seated has
-  asked for, or to the next one if a newcomer joins. Day 1 follows the last.
-- Only your own `day` or `again` makes a request for you. It ends when any day starts, when you lose your
-  seat, or when your rival loses theirs before the reveal.
-- A seated planner's `day` starts the day, is kept as a request, withdraws one or is refused, just as
-  described above. A refused one changes nothing.
-- If a `resume` gets you your seat while your rival has a request, the reply ends with the line that names
-  your rival and that day.
-- A new day starts with empty plans, and doesn't cost you your seat, name, key or last result. The `quit`
-  or `join` that starts it can still lose you your seat.
-- The reply to `rules` is made from the bases, turn and limits that both plans are accepted and scored by.
-  A made-up day's are those given above.
-- The legs that are found to be out of reach are exactly those that no accepted pairing can hold. Putting
-  them at the end of `legs` is only tested.
+Except for the last, those proofs are about the *room*, which is the part that's given each client's commands and
+says what to send to whom. They hold for any schedule, but only while the server runs, and they rely on the
+claims of Stet's own libraries. Most of them are in src/proofs/, and `stet prove --list-claims` lists them all.
 
-Proved, of pairings and plans:
-- Both plans in a duel are for the same legs, and no edit leaves a pairing with a leg that isn't one
-  of them.
-- The reply to an edit calls the pairing accepted exactly when it meets the rule above, and the legs of
-  such a pairing never overlap. An uncommitted plan can be committed exactly when all its pairings
-  pass, and only such plans are scored.
-- A seated planner's edit or commit is made in their own plan, and answered to them. An edit changes
-  only the pairing that it names, and a refused one changes nothing. Until the commit, an edit is
-  refused only if a leg or a position that it names isn't there.
-- Until the reveal, only your own edits change your plan, and only before you commit. It's discarded only
-  if you lose your seat, or a day that you asked for starts. After the reveal, neither plan changes until
-  a new day starts.
-- Once you have committed, nothing but your own `quit` takes away your plan, your name or your key
-  before the reveal, however long that takes. A valid commit from the other seat brings the reveal, with
-  that plan, even if you're away. From then on you can lose your seat, and with it a result that you
-  haven't read.
+These things are only tested:
 
-Proved, of secrecy and seats:
-- Until both have committed, nothing that the room sends to anyone else depends on what your plan
-  holds, or on which edits you made or how many. That covers replies, refusals and news, whoever
-  connects, joins, drops, resumes or quits. Your rival does learn when you commit. Timing isn't part of
-  the secret: a reply's delay can hint at your plan's size, and a drop for silence shows that you were idle.
-- Nobody gets your seat without your key, unless you lose it. Your 10 minutes count from the end of your
-  own connection. A newcomer finds an empty plan, and no earlier result.
+- The sockets credit each line to the client that sent it, and send each text to the client that the room
+  named. So secrecy is also tested on the whole server, by playing games with and without one planner's edits.
+- Each key is new, and is sent only to its planner. Whoever has a key can read that seat's plan.
+- A valid `join`, `resume` or `again` is granted, and a `join` frees a seat that's no longer held. A request
+  lasts until something ends it, and is granted when the rival leaves after a reveal.
+- The result is sent at the reveal, and `result` still shows it later. Silence doesn't close a committed
+  planner's connection before then.
+- No client holds up the others for more than two seconds, which is timed on the built server. A crowd doesn't
+  keep a planner out, a rival's requests don't cut off one who reads half a kilobyte a second, and scripts are
+  carried out as described above.
+- Commands are read correctly, and each edit does what it should to its pairing.
+- A schedule is read as it was written, a wrong one is refused, and play starts on the day that `--day` names.
+  It's proved that a duel has exactly the legs and rules that were read for its day.
+- The rest of the wording is right, including what `rules`, `legs` and `plan` show, the news, and the plans
+  and counts above the verdict.
+- Every made-up day has 21 to 27 legs, and none has a perfect plan.
 
-Proved, of scoring:
-- Each leg that no crew flies counts once, however many pairings there are. Deadheads and breaches are
-  counted as the rules above say, and the penalty is those three counts at the prices above.
-- At the reveal, the result that's kept for each planner ends with the right verdict: the name of the
-  planner with the lower penalty, or a draw, and the penalties.
-
-Proved, of the whole server:
-- It never panics, whatever clients send or a schedule holds, so no check at run time can stop it. The
-  room also finishes answering every command. These don't cover running out of memory, and they rely on the
-  claims of Stet's own libraries.
-
-Only tested:
-- The sockets: that a line is credited to the client that sent it, that each text goes to the client
-  that the room named, and coping with slow, silent or flooding clients. A planner has to get back in
-  past generated crowds, and commands have to get the same replies one by one as all at once. Games are played
-  twice on the whole server, with and without one planner's edits, and the others have to get the same
-  bytes.
-- That no client holds up the others for more than two seconds, which is timed on the built server with
-  floods of eight kinds. Generated scripts have to be carried out in order for 1 MiB of replies after a hang-up,
-  and to get the error for a last line with no newline wherever they're cut short.
-- That a rival's requests don't cut off a planner who reads half a kilobyte a second or more, and that she's
-  told of the one that stands.
-- That silence doesn't close a committed planner's connection before the reveal, and that a client whom
-  news puts 2 MiB behind is dropped.
-- That each key is new, and is sent only to its planner. Whoever has a key can read that seat's plan.
-- That a valid `join`, `resume` or `again` is granted, that a `join` frees a seat that's no longer held,
-  that the result is sent at the reveal, and that `result` still shows it later, as after a `resume`.
-- That a request lasts until something ends it, that it's granted when the rival leaves after a reveal,
-  and the rest of what each planner is told of it. Requests are compared with a plain model.
-- Reading commands, and what each edit does to its pairing. Edits are compared with a plain model.
-- Reading a schedule, refusing a wrong one, and starting on the day that `--day` names. Generated schedules
-  have to read back as they were written, and the largest is played on the built server.
-- The rest of the wording, including what `rules`, `legs` and `plan` show, times past midnight, and the
-  plans and counts that the result shows above its verdict.
-- What's in the made-up days. All 9,999 are tried.
+To check all of this, run `stet prove --thorough`, and then `stet test --thorough --scripts`.

@@ -30,6 +30,44 @@ test "the second commit reveals both plans to both planners, and then neither ca
   })
 }
 
+test "the duel in README.md runs as shown" {
+  with_server(() => {
+    script = "join ann\nlegs\nadd A 1 9 3\nmove A 3 2\nadd B 4 10 18\nplan\ncommit\n"
+    replies = send("ann", script)
+    expect replies.contains("\n23 legs.") and replies.contains("leg 9 leaves CLT, but leg 1 lands")
+    expect replies.ends_with("Your plan is committed.\n")
+
+    _ = send("bo", "join bo\nadd A 2 7 13\nadd B d1 3 9\ncommit\n")
+    expect receive("ann") == """
+      * bo has joined
+      * bo has committed
+      == ann =============================    == bo ==============================
+
+      Pairing A                               Pairing A
+         1  ORD 05:15 - BNA 06:45                2  ATL 06:15 - PIT 08:00
+         3  BNA 07:30 - CLT 08:45                7  PIT 08:55 - CLT 10:20
+         9  CLT 09:25 - ORD 11:20               13  CLT 10:50 - ATL 11:55
+      Pairing B                               Pairing B
+         4  ATL 07:35 - DTW 09:25               d1  ORD 05:15 - BNA 06:45
+        10  DTW 10:00 - STL 11:35                3  BNA 07:30 - CLT 08:45
+        18  STL 12:30 - ATL 14:05                9  CLT 09:25 - ORD 11:20
+
+      Uncovered legs                          Uncovered legs
+         2 5 6 7 8 11 12 13 14 15                1 4 5 6 8 10 11 12 14 15
+         16 17 19 20 21 22 23                    16 17 18 19 20 21 22 23
+
+      Uncovered  17 x 100 =  1700             Uncovered  18 x 100 =  1800
+      Deadheads   0 x  30 =     0             Deadheads   1 x  30 =    30
+      Breaches    0 x  70 =     0             Breaches    0 x  70 =     0
+      Penalty                1700             Penalty                1830
+
+      ann wins, with 1700 penalty points to 1830.
+      Type again to play the next day.
+
+      """
+  })
+}
+
 test "a plan that's mended by a move beats an empty one" {
   with_server(() => {
     _ = seat_both()
