@@ -35,8 +35,8 @@ These are the rules that neither SPEC.md nor README.md gives.
   An edit is refused as a whole if any leg that it names is wrong, but naming one twice isn't wrong.
 - **Flying.** A leg that several pairings fly counts as flying in each, until it's marked `d`. `plan` counts
   a leg that a draft flies as covered, and lists no uncovered legs until there's a pairing.
-- **Holding a seat.** Even a `join` that's refused frees a seat that's no longer held. The rival of a planner
-  who's away is told whether the seat is held for 10 minutes or the committed plan is kept.
+- **Holding a seat.** A `join` frees a seat that's no longer held, even if its name is then refused. The rival
+  of a planner who's away is told whether the seat is held for 10 minutes or the committed plan is kept.
 - **Requests.** A request outlasts a commit, the reveal and a lost connection, and ends when any day starts.
   A planner who has committed can still withdraw one, and the rival can still ask for any day that wouldn't
   start. Nobody is told when a rival's leaving drops a request. If one `join` frees both seats, neither
@@ -44,9 +44,10 @@ These are the rules that neither SPEC.md nor README.md gives.
 - **News.** A planner is told when the rival joins, commits, is away, is back, leaves or asks for a day.
   One who was away at the reveal isn't sent the result, and has to type `result`. Asking for the same day
   twice running is news only once, whether by `day` or by `again`.
-- **Floods of requests.** Only replaced requests go untold, and a flood of requests alone drops nobody, even
-  a planner who isn't reading. A planner is told of 1,000 at any pace, and of ten a second beyond that. Of
-  those that come faster, the latest is told within a tenth of a second, and before any other text.
+- **Floods of requests.** Only replaced requests go untold, and a flood of requests alone drops nobody. A
+  planner who isn't reading is dropped only by the limits on closing connections below. A planner is told of
+  1,000 requests at any pace, and of ten a second beyond that. Of those that come faster, the latest is told
+  within a tenth of a second, and before any other text.
 - **Scripts.** Once a client is 1 MiB behind in reading, its commands wait until it has caught up. Clients
   who send long scripts at once take turns, so others' commands can fall in between. A last line with no
   newline gets no error if it follows `quit`, and the usual one if it's too long.

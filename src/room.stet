@@ -1,8 +1,9 @@
 // The room where the duel is played. It joins the lobby to the duel, and answers each client's
 // lines. It knows nothing of sockets, and is given the time and its random keys.
 //
-// The rules in NOTES.md are proved of `handle`, in proofs/. The claims here are steps toward those
-// proofs, and each names the rule that it serves. Their terms are defined in proofs/terms.stet.
+// Each claim on a step here names the rule in NOTES.md whose proof it serves. Those proofs are in
+// proofs/: secrecy.stet has rule 3, seats.stet 4 and 6, results.stet 5, and days.stet 1, 2, 9 and
+// 10. The claims' terms are defined in proofs/terms.stet.
 part proofs/days, proofs/results, proofs/seats, proofs/secrecy, proofs/terms
 
 import ./command { Command, Move, Name, ParseError }

@@ -79,6 +79,7 @@ pub fn a_committed_plan_is_the_one_revealed(
   _ = room.handle(client, event, now, () => key)
 }
 
+// Rule 6.
 pub fn only_its_key_opens_a_seat(
   edit room: Room,
   seat: Seat,
